@@ -1,0 +1,26 @@
+# Notes
+
+## Open questions about the spec
+SPEC.md is a brief, so these were decided without the owner.
+
+- **Who closes a round?** The trainer who made the game. A round doesn't close by itself when the
+  last plan is in, since the last player to seal would then decide when the others stop revising.
+- **Who are the "guests turned away"?** The report gives both meanings: guests who had a booking
+  and found no room, and travelers whose booking was refused. Only the first kind costs money.
+- **What does overbooking cost?** A guest who is turned away pays nothing, and the hotel pays them
+  the game's compensation for each night that they had booked.
+- **When is a stay "long", and a night sold "too cheaply"?** A stay is long from two nights. A night
+  was too cheap if the whole booking that held it was worth less than the stay that it kept out.
+- **Does a minimum stay apply to arrivals, or to everyone who stays that night?** To everyone, so
+  that it can protect a busy night.
+
+## Rules that must always hold
+1. A traveler gets every night of their stay at one hotel, or nothing.
+2. A guest pays the price that they agreed to, whatever the hotel charges later.
+3. Sealing my plan earlier or later changes nothing. Only my last plan before the closing counts.
+4. Nobody else sees my plan before the round closes, and nobody else can change it.
+5. My hotel never sells beyond its rooms plus the overbooking that I allowed, or below my minimum
+   stay.
+6. My final earnings are my room income minus the listed costs of overbooking, to the cent, and I
+   never pay for turning a guest away while I had a room for them.
+7. A round closes once, and its results never change.
