@@ -23,3 +23,5 @@ fn is_name(text: Str) -> Bool {
 pub data Setup { rooms: Rooms, rounds: Round, compensation: Compensation, seed: Seed }
 
 pub data Game { title: Name, trainer: Text, setup: Setup }
+
+pub fn Game.has_member(self, member: Str) -> Bool { member == @trainer }

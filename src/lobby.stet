@@ -1,13 +1,19 @@
-// The routes for making a game.
+// The routes for making, finding and deleting games.
 import json { Json }
 import server/http { Created, Reply, Request, Response, SignedIn }
 import server/private_rows { Private }
 import server/verbs { Verbs }
+import ./access { Viewer }
 import ./game { Game, Name, Rooms, Round, Seed, Setup }
 import ./money { Compensation }
 import ./state { database }
 
-pub fn add_routes(edit router: http.Router<Text>) { router.write("POST /games", create) }
+pub fn add_routes(edit router: http.Router<Text>) {
+  router.write("POST /games", create)
+  router.read("GET /games", list)
+  router.read("GET /games/:id", show)
+  router.write("DELETE /games/:id", delete)
+}
 
 data GameView is Json {
   id: Text,
@@ -18,9 +24,10 @@ data GameView is Json {
   seed: Seed,
 }
 
-fn view(id: Str, game: Game) -> GameView {
+fn view(viewer: Viewer) -> GameView {
+  game = viewer.game
   Setup { rooms, rounds, compensation, seed } = game.setup
-  GameView { id, title: game.title, rooms, rounds, compensation, seed }
+  GameView { id: viewer.id(), title: game.title, rooms, rounds, compensation, seed }
 }
 
 data NewGame is Json {
@@ -37,8 +44,34 @@ fn create(caller: SignedIn<Text>, request: Request, new: NewGame) -> Response {
 
   database.write(request, caller, (state, tx) => {
     id = tx.new_id()
-    created = Game { title, trainer: tx.user_id, setup }
-    state.games.insert(id, Private(id, created))
-    Created(view(id, created)).respond()
+    state.games.insert(id, Private(id, Game { title, trainer: tx.user_id, setup }))
+    Created(view(access.writer_for(state, tx, id))).respond()
+  })
+}
+
+fn show(caller: SignedIn<Text>, request: Request, id: Str) -> GameView {
+  database.read(request, state => view(access.viewer_for(state, caller, id)))
+}
+
+type PageSize = Int where 1 <= it <= 200
+data Wanted is http.Query { from: Text = "", limit: PageSize = 50 }
+
+data GameList { games: List<GameView>, next: Text? }
+GameList is Json { writes_null = true }
+
+fn list(caller: SignedIn<Text>, request: Request, wanted: Wanted) -> GameList {
+  database.read(request, state => {
+    newest_first = state.games.all_with_key(it => it.member, caller.id).reversed()
+    page = newest_first.page(wanted.from, wanted.limit, (id, _) => id)
+    games = page.items.map(id => view(access.viewer_for(state, caller, id)))
+    GameList { games, next: page.next }
+  })
+}
+
+fn delete(caller: SignedIn<Text>, request: Request, id: Str) -> Response {
+  database.write(request, caller, (state, tx) => {
+    access.writer_for(state, tx, id).require_trainer()
+    state.remove_game(id)
+    http.empty(204)
   })
 }

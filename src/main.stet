@@ -10,12 +10,13 @@ import server/http
 import server/members
 import server/private_rows
 import server/saved_state
+import ./access
 import ./accounts
 import ./lobby
 import ./state { database }
 
-// Only the store's rules can look inside a saved game.
-claim never uses private_rows.read_as except [state.State.rules]
+// A saved game can only be read for someone who takes part in it, or by the store's rules.
+claim never uses private_rows.read_as except [access.admit, state.State.rules]
 
 fn add_routes(edit router: http.Router<Text>) {
   accounts.add_routes(edit router)

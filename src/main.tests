@@ -23,7 +23,7 @@ test "a game is made once for each idempotency key, and survives a crash" with s
     kill()
     start([])
     expect tess.post("/games", `{"title":"May"}`).text_at("id") == made.text_at("id")
-    expect scenarios.stored_rows("games").size == 1
+    expect tess.get("/games").int_at("games.size") == 1
   })
 }
 
@@ -41,6 +41,23 @@ test "a game with an impossible setup is refused" with scenarios {
     ] {
       expect tess.post("/games", body).status() == 400
     }
+  })
+}
+
+test "a trainer pages through their games, newest first, and deletes one" with scenarios {
+  with_server(() => {
+    (tess, ann) = (sign_up("tess"), sign_up("ann"))
+    may = tess.post("/games", `{"title":"May"}`).text_at("id")
+    _ = tess.post("/games", `{"title":"June"}`)
+
+    first = tess.get("/games?limit=1")
+    expect first.text_at("games.0.title") == "June"
+    expect tess.get("/games?from={first.text_at("next")}").text_at("games.0.id") == may
+    expect ann.get("/games").int_at("games.size") == 0
+
+    expect ann.get("/games/{may}").status() == 404 and ann.delete("/games/{may}").status() == 404
+    expect tess.get("/games/{may}").text_at("title") == "May"
+    expect tess.delete("/games/{may}").status() == 204 and tess.get("/games/{may}").status() == 404
   })
 }
 

@@ -5,11 +5,13 @@ import server/saved_state { Tx }
 import server/store
 import ./game { Game }
 
-pub data GameIndexes { trainer: store.Index<Text> }
+pub data GameIndexes { trainer: store.Index<Text>, member: store.Index<Text> }
 
 pub GameIndexes is store.Indexes<Text, Private<Game>> {
   fn add_keys(edit self, _id: Text, stored: Private<Game>) {
-    @trainer.add(stored.read_for_index(@trainer).trainer)
+    trainer = stored.read_for_index(@trainer).trainer
+    @trainer.add(trainer)
+    @member.add(trainer)
   }
 }
 
@@ -24,10 +26,15 @@ pub const database = saved_state.Database<State>.new()
 
 const max_games_per_trainer = 200
 
+pub fn State.remove_game(edit self, id: Str) {
+  State { games: _ } = self  // A new table won't compile until it's listed here.
+  @games.remove(id)
+}
+
 // Deletes the games that a removed member ran. The library calls it as that member.
 pub fn State.remove_member(edit self, edit tx: Tx, _member_id: Str) {
   State { games: _ } = self  // A new table won't compile until it's listed here.
-  for id in @games.all_with_key(it => it.trainer, tx.user_id).keys() { @games.remove(id) }
+  for id in @games.all_with_key(it => it.trainer, tx.user_id).keys() { @remove_game(id) }
 }
 
 // A game may only be changed by its trainer, and keeps its setup.

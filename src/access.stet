@@ -1,0 +1,38 @@
+// Who may do what. Handlers look inside rows only through these functions, and don't test the
+// caller themselves.
+import error
+import server/http
+import server/private_rows { Reader }
+import server/saved_state { Tx }
+import ./game { Game }
+import ./state { State }
+
+// Someone who takes part in a game, along with that game as it's saved.
+pub check Viewer { pub readonly game: Game, reader: Reader, member: Text }
+
+// Someone else's game gets 404, as if it didn't exist.
+fn admit(state: State, member: Str, id: Str) -> Viewer {
+  claim if succeeds { result.member == member and result.game.has_member(member) }
+
+  reader = private_rows.read_as(id)
+  game = error.found(error.found(state.games.get(id)).read(reader))
+  if not game.has_member(member) { fail error.not_found() }
+  Viewer { game, reader, member }
+}
+
+pub fn viewer_for(state: State, caller: http.SignedIn<Text>, id: Str) -> Viewer {
+  admit(state, caller.id, id)
+}
+
+// Use this inside a change. A handler can't set whom that change is for.
+pub fn writer_for(state: State, tx: Tx, id: Str) -> Viewer { admit(state, tx.user_id, id) }
+
+pub fn Viewer.id(self) -> Str { @reader.owner }
+
+pub fn Viewer.is_trainer(self) -> Bool { @member == @game.trainer }
+
+pub fn Viewer.require_trainer(self) {
+  if not @is_trainer() {
+    fail error.forbidden("only the trainer can do that", code: "not_trainer")
+  }
+}
