@@ -27,9 +27,23 @@ pub fn viewer_for(state: State, caller: http.SignedIn<Text>, id: Str) -> Viewer 
 // Use this inside a change. A handler can't set whom that change is for.
 pub fn writer_for(state: State, tx: Tx, id: Str) -> Viewer { admit(state, tx.user_id, id) }
 
+// Returns the id of the game that has this code, and the game, for someone who wants to join it.
+pub fn game_with_code(state: State, code: Str) -> (Text, Game) {
+  (id, stored) = error.found(state.games.find(it => it.code, code))
+  (id, error.found(stored.read(private_rows.read_as(id))))
+}
+
 pub fn Viewer.id(self) -> Str { @reader.owner }
 
 pub fn Viewer.is_trainer(self) -> Bool { @member == @game.trainer }
+
+// The position of the viewer's own hotel. The trainer has none.
+pub fn Viewer.hotel(self) -> Size? { @game.hotel_of(@member) }
+
+// Returns the value only to the trainer.
+pub fn Viewer.if_trainer<T: Copy>(self, value: T) -> T? {
+  if @is_trainer() { value } else { none }
+}
 
 pub fn Viewer.require_trainer(self) {
   if not @is_trainer() {

@@ -2,7 +2,9 @@
 import server/account
 import server/http { Anyone, NoLimit, Request, Response, SignedIn }
 import server/members
+import server/saved_state { Tx }
 import server/verbs { Verbs }
+import ./access
 import ./state { database, State }
 
 pub fn add_routes(edit router: http.Router<Text>) {
@@ -15,7 +17,22 @@ pub fn add_routes(edit router: http.Router<Text>) {
     group.write("DELETE /me", leave)
   })
 
-  members.on_removed(edit router, database, State.remove_member)
+  members.on_removed(edit router, database, remove_member)
+}
+
+// Deletes the games that a removed member ran, and takes them out of those that they played in. The
+// library calls it as that member.
+fn remove_member(edit state: State, edit tx: Tx, _member_id: Str) {
+  for id in state.games.all_with_key(it => it.member, tx.user_id).keys() {
+    viewer = access.writer_for(state, tx, id)
+    if viewer.is_trainer() {
+      state.remove_game(id)
+    } else {
+      var game = viewer.game
+      game.leave(tx.user_id)
+      state.put_game(id, game)
+    }
+  }
 }
 
 // server/members limits these two itself.

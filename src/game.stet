@@ -1,4 +1,5 @@
-// A game: who runs it, and what they chose for it.
+// A game: who runs it, who plays in it, and how far it has got.
+import error
 import unicode
 import ./money { Compensation }
 
@@ -22,6 +23,78 @@ fn is_name(text: Str) -> Bool {
 // What the trainer chooses when they make a game. Every hotel has the same number of rooms.
 pub data Setup { rooms: Rooms, rounds: Round, compensation: Compensation, seed: Seed }
 
-pub data Game { title: Name, trainer: Text, setup: Setup }
+// A hotel has no manager once its player has deleted their account.
+pub data Hotel { name: Name, manager: Text? }
 
-pub fn Game.has_member(self, member: Str) -> Bool { member == @trainer }
+pub type Stage = lobby | open(Round) | finished
+
+pub data Game {
+  title: Name,
+  trainer: Text,
+  code: Text,  // Whoever knows this can open a hotel, until the game starts.
+  setup: Setup,
+  stage: Stage = :lobby,
+  // These are in order of name, so that it doesn't matter who joined first. Once the game has
+  // started, a hotel's position here identifies it.
+  hotels: List<Hotel> = [],
+}
+
+const min_hotels = 2
+pub const max_hotels = 20
+
+// Why the game doesn't allow something just now. A client gets the case's name as a code.
+pub table Refusal | message: Literal {
+  already_started | "the game has already started"
+  too_few_hotels  | "a game needs at least two hotels"
+  town_is_full    | "a game has at most 20 hotels"
+  name_taken      | "another hotel has that name"
+  already_playing | "you already have a hotel in this game"
+  is_trainer      | "a trainer can't play in their own game"
+}
+
+pub fn Refusal.to_error(self) -> error.Error { error.conflict("{@message}", code: "{self}") }
+
+// Returns the position of the member's hotel.
+pub fn Game.hotel_of(self, member: Str) -> Size? {
+  @hotels.find_where(hotel => hotel.is_managed_by(member))
+}
+
+pub fn Hotel.is_managed_by(self, member: Str) -> Bool { @manager is some(id) and id == member }
+
+pub fn Game.has_member(self, member: Str) -> Bool {
+  member == @trainer or @hotel_of(member) is not none
+}
+
+pub fn Game.join(edit self, member: Str, take name: Name) {
+  if member == @trainer { fail Refusal.is_trainer }  // They know the seed.
+  if @hotel_of(member) is not none { fail Refusal.already_playing }
+  if @stage is not :lobby { fail Refusal.already_started }
+  if @hotels.size >= max_hotels { fail Refusal.town_is_full }
+
+  key = unicode.name_key(name)
+  if @hotels.any(hotel => unicode.name_key(hotel.name) == key) { fail Refusal.name_taken }
+
+  at = @hotels.count(hotel => unicode.name_key(hotel.name) < key)
+  @hotels.insert(at, Hotel { name, manager: member })
+}
+
+// After the start, the member's hotel stays in town, so that its guests keep their bookings.
+pub fn Game.leave(edit self, member: Str) {
+  at = @hotel_of(member) else return
+  if @stage is :lobby { _ = @hotels.remove(at) } else { @hotels[at].manager = none }
+}
+
+pub fn Game.start(edit self) {
+  if @stage is not :lobby { fail Refusal.already_started }
+  if @hotels.size < min_hotels { fail Refusal.too_few_hotels }
+  @stage = :open(1)
+}
+
+// Returns none once the game has finished.
+pub fn Game.next_stage(self) -> Stage? {
+  match @stage {
+    :lobby => :open(1)
+    :open(round) => if round < @setup.rounds { :open(round + 1) } else { :finished }
+    :finished => none
+  }
+}

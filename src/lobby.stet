@@ -1,4 +1,5 @@
-// The routes for making, finding and deleting games.
+// The routes for making, finding, joining, starting and deleting games.
+import codec
 import json { Json }
 import server/http { Created, Reply, Request, Response, SignedIn }
 import server/private_rows { Private }
@@ -13,7 +14,11 @@ pub fn add_routes(edit router: http.Router<Text>) {
   router.read("GET /games", list)
   router.read("GET /games/:id", show)
   router.write("DELETE /games/:id", delete)
+  router.write("POST /hotels", join)
+  router.write("POST /games/:id/start", start)
 }
+
+data HotelView { name: Text, is_yours: Bool }
 
 data GameView is Json {
   id: Text,
@@ -21,13 +26,40 @@ data GameView is Json {
   rooms: Rooms,
   rounds: Round,
   compensation: Compensation,
-  seed: Seed,
+  stage: Text,
+  open_round: Round?,
+  hotels: List<HotelView>,
+  // Only the trainer gets these. A player who had the seed could work out every traveler.
+  code: Text?,
+  seed: Seed?,
 }
 
 fn view(viewer: Viewer) -> GameView {
   game = viewer.game
   Setup { rooms, rounds, compensation, seed } = game.setup
-  GameView { id: viewer.id(), title: game.title, rooms, rounds, compensation, seed }
+  (stage, open_round) = match game.stage {
+    :lobby => ("lobby", none)
+    :open(round) => ("open", some(round))
+    :finished => ("finished", none)
+  }
+
+  var hotels = List<HotelView>()
+  for at, hotel in game.hotels {
+    hotels.push(HotelView { name: hotel.name, is_yours: viewer.hotel() == at })
+  }
+
+  GameView {
+    id: viewer.id(),
+    title: game.title,
+    rooms,
+    rounds,
+    compensation,
+    stage,
+    open_round,
+    hotels,
+    code: viewer.if_trainer(game.code),
+    seed: viewer.if_trainer(seed),
+  }
 }
 
 data NewGame is Json {
@@ -44,7 +76,8 @@ fn create(caller: SignedIn<Text>, request: Request, new: NewGame) -> Response {
 
   database.write(request, caller, (state, tx) => {
     id = tx.new_id()
-    state.games.insert(id, Private(id, Game { title, trainer: tx.user_id, setup }))
+    code = codec.base32(Random.bytes(10))
+    state.games.insert(id, Private(id, Game { title, trainer: tx.user_id, code, setup }))
     Created(view(access.writer_for(state, tx, id))).respond()
   })
 }
@@ -73,5 +106,28 @@ fn delete(caller: SignedIn<Text>, request: Request, id: Str) -> Response {
     access.writer_for(state, tx, id).require_trainer()
     state.remove_game(id)
     http.empty(204)
+  })
+}
+
+data NewHotel is Json { code: Text, name: Name }
+
+fn join(caller: SignedIn<Text>, request: Request, new: NewHotel) -> Response {
+  database.write(request, caller, (state, tx) => {
+    (id, found) = access.game_with_code(state, new.code.upper_ascii())
+    var game = found
+    game.join(tx.user_id, new.name) catch refusal { fail refusal.to_error() }
+    state.put_game(id, game)
+    Created(view(access.writer_for(state, tx, id))).respond()
+  })
+}
+
+fn start(caller: SignedIn<Text>, request: Request, id: Str) -> Response {
+  database.write(request, caller, (state, tx) => {
+    viewer = access.writer_for(state, tx, id)
+    viewer.require_trainer()
+    var game = viewer.game
+    game.start() catch refusal { fail refusal.to_error() }
+    state.put_game(id, game)
+    http.json_of(200, view(access.writer_for(state, tx, id)))
   })
 }

@@ -15,8 +15,13 @@ import ./accounts
 import ./lobby
 import ./state { database }
 
-// A saved game can only be read for someone who takes part in it, or by the store's rules.
-claim never uses private_rows.read_as except [access.admit, state.State.rules]
+// A saved game can only be read for someone who takes part in it or has its code, or by the
+// store's rules.
+claim never uses private_rows.read_as except [
+  access.admit,
+  access.game_with_code,
+  state.State.rules,
+]
 
 fn add_routes(edit router: http.Router<Text>) {
   accounts.add_routes(edit router)

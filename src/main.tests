@@ -1,7 +1,9 @@
 // These tests run the real server on a simulated network, disk and clock.
+import json
+import tasks
 import server/access_test { Customer }
 import server/request_search
-import server/scenarios { TestClient, anonymous, as_user, day, kill, start, wait }
+import server/scenarios { Reply, TestClient, anonymous, as_user, day, kill, start, wait }
 
 fn with_server(scenario: fn()) { scenarios.run(main, scenario) }
 
@@ -12,6 +14,32 @@ fn sign_up(name: Str) -> TestClient {
 fn log_in(name: Str) -> TestClient {
   as_user(name)
     .with_login(anonymous().post("/login", "name={name}&password={name}+password", :form))
+}
+
+// A game as its trainer, Tess, and two players see it. Ann manages Alder, and Bo manages Birch.
+data Class { path: Text, code: Text, tess: TestClient, ann: TestClient, bo: TestClient }
+
+fn open_hotel(player: TestClient, code: Str, name: Str) -> Reply {
+  player.post("/hotels", json.object().put("code", code).put("name", name).finish())
+}
+
+fn class_in_lobby() -> Class {
+  (tess, ann, bo) = (sign_up("tess"), sign_up("ann"), sign_up("bo"))
+  made = tess.post("/games", `{"title":"May","rooms":10,"rounds":3,"seed":987654321}`)
+  code = made.text_at("code")
+  expect open_hotel(bo, code, "Birch").status() == 201
+  expect open_hotel(ann, code.lower_ascii(), "Alder").status() == 201
+  Class { path: "/games/{made.text_at("id")}", code, tess, ann, bo }
+}
+
+fn class_in_play() -> Class {
+  class = class_in_lobby()
+  expect class.tess.post("{class.path}/start", "").int_at("open_round") == 1
+  class
+}
+
+fn is_refused(reply: Reply, code: Str) -> Bool {
+  reply.status() == 409 and reply.text_at("error") == code
 }
 
 test "a game is made once for each idempotency key, and survives a crash" with scenarios {
@@ -61,15 +89,81 @@ test "a trainer pages through their games, newest first, and deletes one" with s
   })
 }
 
+test "players join by the code, and see neither it nor the seed" with scenarios {
+  with_server(() => {
+    Class { path, code, tess, ann, .. } = class_in_lobby()
+    seen = ann.get(path)
+    expect seen.json_at("hotels")
+      == `[{"name":"Alder","is_yours":true},{"name":"Birch","is_yours":false}]`
+    expect not seen.contains(code) and not seen.contains("987654321")
+    expect tess.get(path).int_at("seed") == 987654321
+    expect ann.get("/games").int_at("games.size") == 1
+
+    cy = sign_up("cy")
+    expect open_hotel(cy, "WRONG", "Cedar").status() == 404
+    expect is_refused(open_hotel(cy, code, " ALDER"), "name_taken")
+    expect is_refused(open_hotel(ann, code, "Cedar"), "already_playing")
+    expect is_refused(open_hotel(tess, code, "Cedar"), "is_trainer")
+
+    expect ann.post("{path}/start", "").status() == 403 and ann.delete(path).status() == 403
+    expect tess.post("{path}/start", "").status() == 200
+    expect is_refused(tess.post("{path}/start", ""), "already_started")
+    expect is_refused(open_hotel(cy, code, "Cedar"), "already_started")
+  })
+}
+
+test "when two players ask for one name at once, only one gets it" with scenarios {
+  with_server(() => {
+    code = class_in_lobby().code
+    players = [sign_up("cy"), sign_up("di")]
+    statuses = simulate(only: [], () => {
+      tasks.map_index(2, i => open_hotel(players[i], code, "Cedar").status())
+    })
+
+    expect statuses.sorted() == [201, 409]
+  })
+}
+
+test "a deleted account takes its hotel from a lobby, and a trainer's takes the game"
+    with scenarios {
+  with_server(() => {
+    Class { path, tess, ann, bo, .. } = class_in_lobby()
+    expect bo.delete("/me").status() == 204
+    wait(1m)
+    expect ann.get(path).int_at("hotels.size") == 1
+    expect is_refused(tess.post("{path}/start", ""), "too_few_hotels")
+
+    expect tess.delete("/me").status() == 204
+    wait(1m)
+    expect ann.get(path).status() == 404
+  })
+}
+
+test "a hotel stays in a started game when its player deletes their account" with scenarios {
+  with_server(() => {
+    Class { path, ann, bo, .. } = class_in_play()
+    expect bo.delete("/me").status() == 204
+    wait(1m)
+    expect ann.get(path).text_at("hotels.1.name") == "Birch"
+  })
+}
+
 // The next two tests find each route by themselves, starting from what this does.
 fn set_up_customer(name: Str) -> Customer {
   (trainer, spare) = (sign_up(name), log_in(name))
-  Customer { people: [trainer], leavers: [(spare, spare.new_request("POST", "/logout", ""))] }
+  players = [sign_up("{name}1"), sign_up("{name}2")]
+  made = trainer.post("/games", json.object().put("title", name).put("rounds", 1).finish())
+  for at, player in players { _ = open_hotel(player, made.text_at("code"), "{name} {at}") }
+
+  Customer {
+    people: [trainer, players[0], players[1]],
+    leavers: [(spare, spare.new_request("POST", "/logout", ""))],
+  }
 }
 
 test "each route keeps games apart" with scenarios {
   set_time_limit(5m)
-  access_test.run(with_server, set_up_customer)
+  access_test.run(with_server, set_up_customer, [:shared_input("POST /hotels", "code")])
 }
 
 // This fails if a generated request breaks a rule in state.stet, causes a panic or gets a 500.

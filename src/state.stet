@@ -3,15 +3,23 @@
 import server/private_rows { Private }
 import server/saved_state { Tx }
 import server/store
-import ./game { Game }
+import ./game { Game, Hotel }
 
-pub data GameIndexes { trainer: store.Index<Text>, member: store.Index<Text> }
+pub data GameIndexes {
+  code: store.Index<Text>,
+  trainer: store.Index<Text>,
+  member: store.Index<Text>,  // the trainer and each player
+}
 
 pub GameIndexes is store.Indexes<Text, Private<Game>> {
   fn add_keys(edit self, _id: Text, stored: Private<Game>) {
-    trainer = stored.read_for_index(@trainer).trainer
-    @trainer.add(trainer)
-    @member.add(trainer)
+    game = stored.read_for_index(@member)
+    @code.add_unique(game.code)
+    @trainer.add(game.trainer)
+    @member.add(game.trainer)
+    for hotel in game.hotels {
+      if hotel.manager is some(manager) { @member.add(manager) }
+    }
   }
 }
 
@@ -26,24 +34,38 @@ pub const database = saved_state.Database<State>.new()
 
 const max_games_per_trainer = 200
 
+pub fn State.put_game(edit self, id: Str, take game: Game) { @games.put(id, Private(id, game)) }
+
 pub fn State.remove_game(edit self, id: Str) {
   State { games: _ } = self  // A new table won't compile until it's listed here.
   @games.remove(id)
 }
 
-// Deletes the games that a removed member ran. The library calls it as that member.
-pub fn State.remove_member(edit self, edit tx: Tx, _member_id: Str) {
-  State { games: _ } = self  // A new table won't compile until it's listed here.
-  for id in @games.all_with_key(it => it.trainer, tx.user_id).keys() { @remove_game(id) }
-}
-
-// A game may only be changed by its trainer, and keeps its setup.
 fn may_change_game(user: Str, was: Game?, now: Game?) -> Bool {
   match (was, now) {
-    (some(before), some(after)) => before == after
-    (some(game), none) | (none, some(game)) => game.trainer == user
+    (none, some(game)) => game.trainer == user and game.stage is :lobby and game.hotels.is_empty()
+    (some(game), none) => game.trainer == user
+    (some(before), some(after)) => may_edit_game(user, before, after)
     (none, none) => true
   }
+}
+
+// The trainer can only move the game on by one stage. A player can only open or close their own
+// hotel in the lobby, or give it up later.
+fn may_edit_game(user: Str, before: Game, after: Game) -> Bool {
+  if user == before.trainer {
+    return before.next_stage() is some(stage) and after == Game { ..before, stage }
+  }
+
+  after == Game { ..before, hotels: after.hotels }
+    and if before.stage is :lobby {
+      after.hotels.filter(hotel => not hotel.is_managed_by(user))
+        == before.hotels.filter(hotel => not hotel.is_managed_by(user))
+    } else {
+      after.hotels == before.hotels.map(hotel => {
+        if hotel.is_managed_by(user) { Hotel { ..hotel, manager: none } } else { hotel }
+      })
+    }
 }
 
 pub State is saved_state.Stored {

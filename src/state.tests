@@ -1,6 +1,6 @@
 // These tests break each rule in `State.rules` on purpose. The routes never do, so nothing else
 // would notice if a rule were weakened or removed.
-import ./game { Setup }
+import ./game { Setup, Stage }
 
 // Returns whether the rules let `user` make this edit to `before`.
 fn allows(before: State, user: Str, make_edit: fn(edit State)) -> Bool {
@@ -14,11 +14,22 @@ fn new_game() -> Game {
   Game {
     title: "May",
     trainer: "tess",
+    code: "CODE",
     setup: Setup { rooms: 2, rounds: 2, compensation: 200, seed: 1 },
   }
 }
 
-fn State.put_game(edit self, id: Str, take game: Game) { @games.put(id, Private(id, game)) }
+// Ann manages the first hotel, and Bo the second.
+fn game_at(stage: Stage) -> Game {
+  hotels = [Hotel { name: "Alder", manager: "ann" }, Hotel { name: "Birch", manager: "bo" }]
+  Game { ..new_game(), stage, hotels: copy hotels }
+}
+
+fn allows_edit(before: Game, user: Str, make_edit: fn(edit Game)) -> Bool {
+  var after = copy before
+  make_edit(edit after)
+  allows(state_with(before), user, state => state.put_game("g", after))
+}
 
 fn state_with(take game: Game) -> State {
   var state = State {}
@@ -39,9 +50,22 @@ test "a game's row belongs to that game" {
 }
 
 test "a game keeps its setup" {
-  var changed = new_game()
-  changed.setup.seed = 2
-  expect not allows(state_with(new_game()), "tess", state => state.put_game("g", changed))
+  expect not allows_edit(game_at(:lobby), each("tess", "ann"), game => game.setup.seed = 2)
+}
+
+test "only the trainer moves a game on, by one stage" {
+  expect allows_edit(game_at(:lobby), "tess", game => game.stage = :open(1))
+  expect not allows_edit(game_at(:lobby), "ann", game => game.stage = :open(1))
+  expect not allows_edit(game_at(:lobby), "tess", game => game.stage = :open(2))
+  expect not allows_edit(game_at(:open(1)), "tess", game => game.stage = :lobby)
+}
+
+test "a player changes only their own hotel, and the town is fixed after the start" {
+  expect allows_edit(game_at(:lobby), "ann", game => _ = game.hotels.remove(0))
+  expect not allows_edit(game_at(:lobby), "bo", game => _ = game.hotels.remove(0))
+  expect not allows_edit(game_at(:open(1)), "ann", game => _ = game.hotels.remove(0))
+  expect allows_edit(game_at(:open(1)), "ann", game => game.hotels[0].manager = none)
+  expect not allows_edit(game_at(:open(1)), "bo", game => game.hotels[0].manager = "bo")
 }
 
 test "a trainer has at most 200 games" {
