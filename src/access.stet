@@ -4,7 +4,8 @@ import error
 import server/http
 import server/private_rows { Reader }
 import server/saved_state { Tx }
-import ./game { Game }
+import ./game { Game, Round }
+import ./plan { Plan }
 import ./state { State }
 
 // Someone who takes part in a game, along with that game as it's saved.
@@ -49,4 +50,28 @@ pub fn Viewer.require_trainer(self) {
   if not @is_trainer() {
     fail error.forbidden("only the trainer can do that", code: "not_trainer")
   }
+}
+
+pub fn Viewer.require_player(self) {
+  if @hotel() is none {
+    fail error.forbidden("only a player can do that", code: "not_player")
+  }
+}
+
+// Returns the plan that the viewer sealed for a round, if they sealed one.
+pub fn own_plan(state: State, viewer: Viewer, round: Round) -> Plan? {
+  claim if result is not none {
+    state.plans.get((viewer.id(), round, viewer.member)) is some(row) and row.owner == viewer.member
+  }
+
+  stored = try state.plans.get((viewer.id(), round, viewer.member))
+  stored.read(private_rows.read_as(viewer.member))
+}
+
+// Returns whether the hotel at this position has sealed a plan for the open round. Only its player
+// and the trainer may know, so that waiting tells a player nothing about their rivals.
+pub fn has_sealed(state: State, viewer: Viewer, at: Size) -> Bool? {
+  :open(round) = viewer.game.stage else return none
+  if not viewer.is_trainer() and viewer.hotel() != at { return none }
+  viewer.game.hotels[at].manager is some(manager) and state.plans.has((viewer.id(), round, manager))
 }

@@ -30,6 +30,7 @@ fn remove_member(edit state: State, edit tx: Tx, _member_id: Str) {
     } else {
       var game = viewer.game
       game.leave(tx.user_id)
+      for round in 1..=game.setup.rounds { state.plans.remove((id, round, tx.user_id)) }
       state.put_game(id, game)
     }
   }

@@ -45,6 +45,7 @@ pub const max_hotels = 20
 // Why the game doesn't allow something just now. A client gets the case's name as a code.
 pub table Refusal | message: Literal {
   already_started | "the game has already started"
+  round_not_open  | "that round isn't open"
   too_few_hotels  | "a game needs at least two hotels"
   town_is_full    | "a game has at most 20 hotels"
   name_taken      | "another hotel has that name"
@@ -88,6 +89,10 @@ pub fn Game.start(edit self) {
   if @stage is not :lobby { fail Refusal.already_started }
   if @hotels.size < min_hotels { fail Refusal.too_few_hotels }
   @stage = :open(1)
+}
+
+pub fn Game.require_open(self, round: Round) {
+  if @stage != :open(round) { fail Refusal.round_not_open }
 }
 
 // Returns none once the game has finished.

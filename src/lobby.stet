@@ -7,7 +7,7 @@ import server/verbs { Verbs }
 import ./access { Viewer }
 import ./game { Game, Name, Rooms, Round, Seed, Setup }
 import ./money { Compensation }
-import ./state { database }
+import ./state { database, State }
 
 pub fn add_routes(edit router: http.Router<Text>) {
   router.write("POST /games", create)
@@ -18,7 +18,7 @@ pub fn add_routes(edit router: http.Router<Text>) {
   router.write("POST /games/:id/start", start)
 }
 
-data HotelView { name: Text, is_yours: Bool }
+data HotelView { name: Text, is_yours: Bool, has_sealed: Bool? }
 
 data GameView is Json {
   id: Text,
@@ -34,7 +34,7 @@ data GameView is Json {
   seed: Seed?,
 }
 
-fn view(viewer: Viewer) -> GameView {
+fn view(state: State, viewer: Viewer) -> GameView {
   game = viewer.game
   Setup { rooms, rounds, compensation, seed } = game.setup
   (stage, open_round) = match game.stage {
@@ -45,7 +45,8 @@ fn view(viewer: Viewer) -> GameView {
 
   var hotels = List<HotelView>()
   for at, hotel in game.hotels {
-    hotels.push(HotelView { name: hotel.name, is_yours: viewer.hotel() == at })
+    has_sealed = access.has_sealed(state, viewer, at)
+    hotels.push(HotelView { name: hotel.name, is_yours: viewer.hotel() == at, has_sealed })
   }
 
   GameView {
@@ -78,12 +79,12 @@ fn create(caller: SignedIn<Text>, request: Request, new: NewGame) -> Response {
     id = tx.new_id()
     code = codec.base32(Random.bytes(10))
     state.games.insert(id, Private(id, Game { title, trainer: tx.user_id, code, setup }))
-    Created(view(access.writer_for(state, tx, id))).respond()
+    Created(view(state, access.writer_for(state, tx, id))).respond()
   })
 }
 
 fn show(caller: SignedIn<Text>, request: Request, id: Str) -> GameView {
-  database.read(request, state => view(access.viewer_for(state, caller, id)))
+  database.read(request, state => view(state, access.viewer_for(state, caller, id)))
 }
 
 type PageSize = Int where 1 <= it <= 200
@@ -96,7 +97,7 @@ fn list(caller: SignedIn<Text>, request: Request, wanted: Wanted) -> GameList {
   database.read(request, state => {
     newest_first = state.games.all_with_key(it => it.member, caller.id).reversed()
     page = newest_first.page(wanted.from, wanted.limit, (id, _) => id)
-    games = page.items.map(id => view(access.viewer_for(state, caller, id)))
+    games = page.items.map(id => view(state, access.viewer_for(state, caller, id)))
     GameList { games, next: page.next }
   })
 }
@@ -117,7 +118,7 @@ fn join(caller: SignedIn<Text>, request: Request, new: NewHotel) -> Response {
     var game = found
     game.join(tx.user_id, new.name) catch refusal { fail refusal.to_error() }
     state.put_game(id, game)
-    Created(view(access.writer_for(state, tx, id))).respond()
+    Created(view(state, access.writer_for(state, tx, id))).respond()
   })
 }
 
@@ -128,6 +129,6 @@ fn start(caller: SignedIn<Text>, request: Request, id: Str) -> Response {
     var game = viewer.game
     game.start() catch refusal { fail refusal.to_error() }
     state.put_game(id, game)
-    http.json_of(200, view(access.writer_for(state, tx, id)))
+    http.json_of(200, view(state, access.writer_for(state, tx, id)))
   })
 }

@@ -13,12 +13,14 @@ import server/saved_state
 import ./access
 import ./accounts
 import ./lobby
+import ./rounds
 import ./state { database }
 
 // A saved game can only be read for someone who takes part in it or has its code, or by the
-// store's rules.
+// store's rules. A sealed plan can only be read for its player.
 claim never uses private_rows.read_as except [
   access.admit,
+  access.own_plan,
   access.game_with_code,
   state.State.rules,
 ]
@@ -26,6 +28,7 @@ claim never uses private_rows.read_as except [
 fn add_routes(edit router: http.Router<Text>) {
   accounts.add_routes(edit router)
   lobby.add_routes(edit router)
+  rounds.add_routes(edit router)
   router.health("/healthz", () => true)
 }
 

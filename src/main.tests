@@ -4,6 +4,7 @@ import tasks
 import server/access_test { Customer }
 import server/request_search
 import server/scenarios { Reply, TestClient, anonymous, as_user, day, kill, start, wait }
+import server/two_worlds
 
 fn with_server(scenario: fn()) { scenarios.run(main, scenario) }
 
@@ -37,6 +38,9 @@ fn class_in_play() -> Class {
   expect class.tess.post("{class.path}/start", "").int_at("open_round") == 1
   class
 }
+
+// A plan that asks one price for every night.
+fn flat(price: Int) -> Text { json.object().put("prices", List.filled(7, price)).finish() }
 
 fn is_refused(reply: Reply, code: Str) -> Bool {
   reply.status() == 409 and reply.text_at("error") == code
@@ -148,12 +152,59 @@ test "a hotel stays in a started game when its player deletes their account" wit
   })
 }
 
+test "a player seals a plan for the open round, and may revise it" with scenarios {
+  with_server(() => {
+    Class { path, tess, ann, bo, .. } = class_in_lobby()
+    plan = "{path}/rounds/1/plan"
+    expect is_refused(ann.put(plan, flat(100)), "round_not_open")
+    _ = tess.post("{path}/start", "")
+
+    expect ann.get(plan).status() == 404
+    for price in [100, 120] { expect ann.put(plan, flat(price)).status() == 200 }
+    expect ann.get(plan).text_at("prices.6") == "120.00"
+    expect bo.get(plan).status() == 404
+    expect tess.get(plan).status() == 403 and tess.put(plan, flat(1)).status() == 403
+    expect is_refused(ann.put("{path}/rounds/2/plan", flat(100)), "round_not_open")
+
+    expect tess.get(path).text_at("hotels.0.has_sealed") == "true"
+    expect tess.get(path).text_at("hotels.1.has_sealed") == "false"
+  })
+}
+
+test "an impossible plan is refused" with scenarios {
+  with_server(() => {
+    Class { path, ann, .. } = class_in_play()
+    for body in [
+      `{}`,
+      `{"prices":[1,1,1,1,1,1]}`,
+      `{"prices":[1,1,1,1,1,1,0]}`,
+      `{"prices":[1,1,1,1,1,1,1.001]}`,
+      `{"prices":[1,1,1,1,1,1,1],"min_stays":[1,1,1,1,1,1,8]}`,
+      `{"prices":[1,1,1,1,1,1,1],"overbook":[0,0,0,0,0,0,-1]}`,
+    ] {
+      expect ann.put("{path}/rounds/1/plan", body).status() == 400
+    }
+  })
+}
+
+test "a rival can't even tell whether Ann has sealed a plan" with scenarios {
+  two_worlds.run(with_server, worlds => {
+    Class { path, ann, bo, .. } = class_in_play()
+    plan = "{path}/rounds/1/plan"
+    _ = worlds.secretly(owner: ann, outsiders: [bo, anonymous()], () => ann.put(plan, flat(123)))
+  })
+}
+
 // The next two tests find each route by themselves, starting from what this does.
 fn set_up_customer(name: Str) -> Customer {
   (trainer, spare) = (sign_up(name), log_in(name))
   players = [sign_up("{name}1"), sign_up("{name}2")]
   made = trainer.post("/games", json.object().put("title", name).put("rounds", 1).finish())
   for at, player in players { _ = open_hotel(player, made.text_at("code"), "{name} {at}") }
+
+  path = "/games/{made.text_at("id")}"
+  _ = trainer.post("{path}/start", "")
+  _ = players[0].put("{path}/rounds/1/plan", flat(100))
 
   Customer {
     people: [trainer, players[0], players[1]],

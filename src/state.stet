@@ -4,6 +4,7 @@ import server/private_rows { Private }
 import server/saved_state { Tx }
 import server/store
 import ./game { Game, Hotel }
+import ./plan { Plan }
 
 pub data GameIndexes {
   code: store.Index<Text>,
@@ -26,6 +27,8 @@ pub GameIndexes is store.Indexes<Text, Private<Game>> {
 pub type State {
   // By id, which is also the row's owner.
   pub games: store.Table<Text, Private<Game>, store.InMemory, GameIndexes> = store.Table(),
+  // By game, round and player, who is also the row's owner.
+  pub plans: store.Table<(Text, Int, Text), Private<Plan>> = store.Table(),
 }
 
 pub State is store.Tables
@@ -37,8 +40,9 @@ const max_games_per_trainer = 200
 pub fn State.put_game(edit self, id: Str, take game: Game) { @games.put(id, Private(id, game)) }
 
 pub fn State.remove_game(edit self, id: Str) {
-  State { games: _ } = self  // A new table won't compile until it's listed here.
+  State { games: _, plans: _ } = self  // A new table won't compile until it's listed here.
   @games.remove(id)
+  _ = @plans.remove_range(:under(id))
 }
 
 fn may_change_game(user: Str, was: Game?, now: Game?) -> Bool {
@@ -73,7 +77,7 @@ pub State is saved_state.Stored {
 
   // This runs after every change, whichever route made it. If a rule is broken, nothing is saved.
   fn rules(before: State, after: State, edit tx: Tx) {
-    State { games } = after  // A new table won't compile until it's listed here.
+    State { games, plans } = after  // A new table won't compile until it's listed here.
 
     games_follow_rules = games.all_changes(before.games, (id, was, now) => {
       reader = private_rows.read_as(id)
@@ -82,6 +86,20 @@ pub State is saved_state.Stored {
     })
 
     tx.guard_rule("a game changes only as its rules allow", games_follow_rules)
+
+    plans_follow_rules = plans.all_changes(before.plans, ((id, round, player), _, now) => {
+      stored = games.get(id) else return now is none
+      game = stored.read(private_rows.read_as(id)) else return false
+      player == tx.user_id and match now {
+        some(row) => row.owner == player
+          and game.stage is :open(open)
+          and open == round
+          and game.has_member(player)
+        none => not game.has_member(player)
+      }
+    })
+
+    tx.guard_rule("only its player changes a plan, while its round is open", plans_follow_rules)
 
     tx.guard_rule(
       "a trainer has at most 200 games",

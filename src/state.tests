@@ -1,6 +1,7 @@
 // These tests break each rule in `State.rules` on purpose. The routes never do, so nothing else
 // would notice if a rule were weakened or removed.
 import ./game { Setup, Stage }
+import ./plan { house_plan }
 
 // Returns whether the rules let `user` make this edit to `before`.
 fn allows(before: State, user: Str, make_edit: fn(edit State)) -> Bool {
@@ -66,6 +67,22 @@ test "a player changes only their own hotel, and the town is fixed after the sta
   expect not allows_edit(game_at(:open(1)), "ann", game => _ = game.hotels.remove(0))
   expect allows_edit(game_at(:open(1)), "ann", game => game.hotels[0].manager = none)
   expect not allows_edit(game_at(:open(1)), "bo", game => game.hotels[0].manager = "bo")
+}
+
+fn seal(edit state: State, round: Int, player: Str) {
+  state.plans.put(("g", round, player), Private(player, house_plan))
+}
+
+test "only its player changes a plan, while its round is open" {
+  var playing = state_with(game_at(:open(1)))
+  expect allows(playing, "ann", state => seal(edit state, 1, "ann"))
+  expect not allows(playing, "ann", state => seal(edit state, 2, "ann"))
+  expect not allows(playing, each("bo", "tess"), state => seal(edit state, 1, "ann"))
+  expect not allows(playing, "cy", state => seal(edit state, 1, "cy"))
+
+  seal(edit playing, 1, "ann")
+  expect not allows(playing, each("bo", "tess"), state => state.plans.remove(("g", 1, "ann")))
+  expect allows(playing, "tess", state => state.remove_game("g"))
 }
 
 test "a trainer has at most 200 games" {
