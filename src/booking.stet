@@ -1,0 +1,54 @@
+// A traveler's whole stay at one hotel, and the rooms that bookings take up.
+import ./game { Round }
+import ./money { Money }
+import ./week { Stay, night_count }
+
+// A booking is never edited. It knows from the start whether its guest will cancel, so a reply
+// mustn't show `cancels_in` before that round has closed.
+pub data Booking {
+  round: Round,
+  traveler: Size,  // a position in that round's crowd
+  hotel: Size,
+  stay: Stay,
+  price: Money,  // for the whole stay
+  cancels_in: Round?,
+}
+
+pub fn Booking.stands_after(self, round: Int) -> Bool {
+  claim result == not (@cancels_in is some(last) and last <= round)
+
+  if @cancels_in is some(last) { last > round } else { true }
+}
+
+// How many of a hotel's rooms these bookings take on one night.
+pub spec fn rooms_taken(bookings: [Booking], hotel: Int, night: Int) -> Int {
+  bookings.count(
+    it => it.hotel == hotel and it.stay.arrival <= night < it.stay.arrival + it.stay.nights
+  )
+}
+
+// A count of one hotel's rooms for each night.
+pub type Occupancy = [Int; night_count]
+
+pub fn add_stay(edit taken: Occupancy, stay: Stay) {
+  claim every night in 0..night_count {
+    taken[night] == (old taken)[night] + if stay.covers(night) { 1 } else { 0 }
+  }
+
+  for night in stay.arrival..stay.departure() { taken[night] += 1 }
+}
+
+pub fn occupancy(bookings: [Booking], hotel: Size) -> Occupancy {
+  claim every night in 0..night_count { result[night] == rooms_taken(bookings, hotel, night) }
+
+  var taken: Occupancy = [0; night_count]
+  for at, booking in bookings {
+    invariant every night in 0..night_count {
+      taken[night] == rooms_taken(bookings[..at], hotel, night)
+    }
+
+    if booking.hotel == hotel { add_stay(edit taken, booking.stay) }
+  }
+
+  taken
+}
