@@ -4,6 +4,7 @@ import error
 import server/http
 import server/private_rows { Reader }
 import server/saved_state { Tx }
+import ./closing { Closing }
 import ./game { Game, Round }
 import ./plan { Plan }
 import ./state { State }
@@ -74,4 +75,23 @@ pub fn has_sealed(state: State, viewer: Viewer, at: Size) -> Bool? {
   :open(round) = viewer.game.stage else return none
   if not viewer.is_trainer() and viewer.hotel() != at { return none }
   viewer.game.hotels[at].manager is some(manager) and state.plans.has((viewer.id(), round, manager))
+}
+
+// Opens every hotel's plan, for the trainer's closing of the round. main.stet allows no other use.
+pub fn open_plans(state: State, viewer: Viewer, round: Round) -> List<Plan?> {
+  claim if succeeds { viewer.member == viewer.game.trainer }
+
+  viewer.require_trainer()
+  viewer.game.hotels.map(hotel => {
+    manager = try hotel.manager
+    stored = try state.plans.get((viewer.id(), round, manager))
+    stored.read(private_rows.read_as(manager)) else panic("a plan belongs to its player")
+  })
+}
+
+// Returns the rounds that have closed, in order.
+pub fn closings(state: State, viewer: Viewer) -> List<Closing> {
+  state.closings.all().under(viewer.id()).values().map(stored => {
+    stored.read(viewer.reader) else panic("a closing belongs to its game")
+  })
 }

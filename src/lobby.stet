@@ -18,9 +18,9 @@ pub fn add_routes(edit router: http.Router<Text>) {
   router.write("POST /games/:id/start", start)
 }
 
-data HotelView { name: Text, is_yours: Bool, has_sealed: Bool? }
+pub data HotelView { name: Text, is_yours: Bool, has_sealed: Bool? }
 
-data GameView is Json {
+pub data GameView is Json {
   id: Text,
   title: Text,
   rooms: Rooms,
@@ -34,7 +34,7 @@ data GameView is Json {
   seed: Seed?,
 }
 
-fn view(state: State, viewer: Viewer) -> GameView {
+pub fn view(state: State, viewer: Viewer) -> GameView {
   game = viewer.game
   Setup { rooms, rounds, compensation, seed } = game.setup
   (stage, open_round) = match game.stage {

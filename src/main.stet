@@ -17,13 +17,16 @@ import ./rounds
 import ./state { database }
 
 // A saved game can only be read for someone who takes part in it or has its code, or by the
-// store's rules. A sealed plan can only be read for its player.
+// store's rules. A sealed plan can only be read for its player, or to close its round.
 claim never uses private_rows.read_as except [
   access.admit,
   access.own_plan,
+  access.open_plans,
   access.game_with_code,
   state.State.rules,
 ]
+
+claim never uses access.open_plans except [rounds.close]
 
 fn add_routes(edit router: http.Router<Text>) {
   accounts.add_routes(edit router)

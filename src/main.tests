@@ -3,7 +3,9 @@ import json
 import tasks
 import server/access_test { Customer }
 import server/request_search
-import server/scenarios { Reply, TestClient, anonymous, as_user, day, kill, start, wait }
+import server/scenarios {
+  Reply, TestClient, anonymous, as_user, day, kill, start, stored_rows, wait,
+}
 import server/two_worlds
 
 fn with_server(scenario: fn()) { scenarios.run(main, scenario) }
@@ -41,6 +43,8 @@ fn class_in_play() -> Class {
 
 // A plan that asks one price for every night.
 fn flat(price: Int) -> Text { json.object().put("prices", List.filled(7, price)).finish() }
+
+fn Class.close(self, round: Int) -> Reply { @tess.post("{@path}/rounds/{round}/close", "") }
 
 fn is_refused(reply: Reply, code: Str) -> Bool {
   reply.status() == 409 and reply.text_at("error") == code
@@ -192,6 +196,34 @@ test "a rival can't even tell whether Ann has sealed a plan" with scenarios {
     Class { path, ann, bo, .. } = class_in_play()
     plan = "{path}/rounds/1/plan"
     _ = worlds.secretly(owner: ann, outsiders: [bo, anonymous()], () => ann.put(plan, flat(123)))
+  })
+}
+
+test "the trainer closes each round in turn, and a late plan is refused" with scenarios {
+  with_server(() => {
+    class = class_in_play()
+    expect class.ann.post("{class.path}/rounds/1/close", "").status() == 403
+    expect is_refused(class.close(2), "round_not_open")
+
+    expect class.close(1).int_at("open_round") == 2
+    expect is_refused(class.close(1), "round_not_open")
+    expect is_refused(class.ann.put("{class.path}/rounds/1/plan", flat(1)), "round_not_open")
+
+    expect class.close(2).int_at("open_round") == 3
+    expect class.close(3).text_at("stage") == "finished"
+    expect is_refused(class.close(4), "round_not_open")
+  })
+}
+
+test "deleting a game leaves none of its rows" with scenarios {
+  with_server(() => {
+    class = class_in_play()
+    _ = class.ann.put("{class.path}/rounds/1/plan", flat(100))
+    _ = class.close(1)
+    tables = ["games", "plans", "closings"]
+    expect tables.all(name => stored_rows(name).size == 1)
+    expect class.tess.delete(class.path).status() == 204
+    expect tables.all(name => stored_rows(name).is_empty())
   })
 }
 

@@ -5,7 +5,9 @@ import server/http { Request, Response, SignedIn }
 import server/private_rows { Private }
 import server/verbs { Verbs }
 import ./access
-import ./game { Round }
+import ./closing
+import ./game { Game, Round }
+import ./lobby
 import ./plan { Plan }
 import ./state { database }
 
@@ -13,6 +15,11 @@ pub fn add_routes(edit router: http.Router<Text>) {
   // allow(mass-assignment): a plan is just what its player chooses
   router.write("PUT /games/:id/rounds/:round/plan", seal)
   router.read("GET /games/:id/rounds/:round/plan", show_plan)
+
+  // The largest game's crowd may take longer than a request is usually given.
+  router.with(http.Options { cpu: 2s }, group => {
+    group.write("POST /games/:id/rounds/:round/close", close)
+  })
 }
 
 fn seal(caller: SignedIn<Text>, request: Request, id: Str, round: Round, plan: Plan) -> Response {
@@ -30,5 +37,21 @@ fn show_plan(caller: SignedIn<Text>, request: Request, id: Str, round: Round) ->
     viewer = access.viewer_for(state, caller, id)
     viewer.require_player()
     error.found(access.own_plan(state, viewer, round))
+  })
+}
+
+fn close(caller: SignedIn<Text>, request: Request, id: Str, round: Round) -> Response {
+  database.write(request, caller, (state, tx) => {
+    viewer = access.writer_for(state, tx, id)
+    viewer.require_trainer()
+    game = viewer.game
+    game.require_open(round) catch refusal { fail refusal.to_error() }
+
+    sealed = access.open_plans(state, viewer, round)
+    closed = closing.close(game.setup, round, access.closings(state, viewer), sealed)
+    state.closings.insert((id, round), Private(id, closed))
+    stage = game.next_stage() else panic("an open round has a stage after it")
+    state.put_game(id, Game { ..game, stage })
+    http.json_of(200, lobby.view(state, access.writer_for(state, tx, id)))
   })
 }

@@ -3,6 +3,7 @@
 import server/private_rows { Private }
 import server/saved_state { Tx }
 import server/store
+import ./closing { Closing }
 import ./game { Game, Hotel }
 import ./plan { Plan }
 
@@ -29,6 +30,8 @@ pub type State {
   pub games: store.Table<Text, Private<Game>, store.InMemory, GameIndexes> = store.Table(),
   // By game, round and player, who is also the row's owner.
   pub plans: store.Table<(Text, Int, Text), Private<Plan>> = store.Table(),
+  // By game, which is also the row's owner, and round.
+  pub closings: store.Table<(Text, Int), Private<Closing>> = store.Table(),
 }
 
 pub State is store.Tables
@@ -40,9 +43,11 @@ const max_games_per_trainer = 200
 pub fn State.put_game(edit self, id: Str, take game: Game) { @games.put(id, Private(id, game)) }
 
 pub fn State.remove_game(edit self, id: Str) {
-  State { games: _, plans: _ } = self  // A new table won't compile until it's listed here.
+  // A new table won't compile until it's listed here.
+  State { games: _, plans: _, closings: _ } = self
   @games.remove(id)
   _ = @plans.remove_range(:under(id))
+  _ = @closings.remove_range(:under(id))
 }
 
 fn may_change_game(user: Str, was: Game?, now: Game?) -> Bool {
@@ -77,7 +82,7 @@ pub State is saved_state.Stored {
 
   // This runs after every change, whichever route made it. If a rule is broken, nothing is saved.
   fn rules(before: State, after: State, edit tx: Tx) {
-    State { games, plans } = after  // A new table won't compile until it's listed here.
+    State { games, plans, closings } = after  // A new table won't compile until it's listed here.
 
     games_follow_rules = games.all_changes(before.games, (id, was, now) => {
       reader = private_rows.read_as(id)
@@ -100,6 +105,27 @@ pub State is saved_state.Stored {
     })
 
     tx.guard_rule("only its player changes a plan, while its round is open", plans_follow_rules)
+
+    // Bookings are only saved in closings, so this also keeps each guest's stay and price.
+    closings_are_final = closings.all_changes(before.closings, ((id, _), was, _) => {
+      was is none or not games.has(id)
+    })
+
+    kept_closings =
+      tx.keeps_rule("a closing never changes while its game exists", closings_are_final)
+    proved require kept_closings
+
+    closed_in_turn = closings.all_changes(before.closings, ((id, round), _, now) => {
+      row = now else return true
+      reader = private_rows.read_as(id)
+      was = before.games.get(id)?.read(reader)?.stage
+      row.owner == id
+        and was is some(:open(open))
+        and open == round
+        and games.get(id)?.read(reader)?.stage != was
+    })
+
+    tx.guard_rule("a closing is saved only as its round ends", closed_in_turn)
 
     tx.guard_rule(
       "a trainer has at most 200 games",

@@ -85,6 +85,31 @@ test "only its player changes a plan, while its round is open" {
   expect allows(playing, "tess", state => state.remove_game("g"))
 }
 
+fn put_closing(edit state: State, round: Int, travelers: Size) {
+  closed = Closing { plans: [], travelers, bookings: [], refused: [] }
+  state.closings.put(("g", round), Private("g", closed))
+}
+
+fn end_first_round(edit state: State, saved_as: Int) {
+  put_closing(edit state, saved_as, 5)
+  state.put_game("g", game_at(:open(2)))
+}
+
+test "a closing is saved only as its round ends" {
+  playing = state_with(game_at(:open(1)))
+  expect allows(playing, "tess", state => end_first_round(edit state, 1))
+  expect not allows(playing, "tess", state => end_first_round(edit state, 2))
+  expect not allows(playing, "tess", state => put_closing(edit state, 1, 5))
+}
+
+test "a closing never changes while its game exists" {
+  var playing = State {}
+  end_first_round(edit playing, 1)
+  expect not allows(playing, "tess", state => put_closing(edit state, 1, 6))
+  expect not allows(playing, "tess", state => state.closings.remove(("g", 1)))
+  expect allows(playing, "tess", state => state.remove_game("g"))
+}
+
 test "a trainer has at most 200 games" {
   expect allows(State {}, "tess", state => for i in 0..200 { state.put_game("{i}", new_game()) })
   expect not allows(

@@ -1,0 +1,82 @@
+// What happens when a round closes: the plans are opened, the crowd books, and then the guests who
+// are due to cancel do so.
+import ./booking { Booking, rooms_taken }
+import ./crowd
+import ./game { Round, Setup }
+import ./market { Denial }
+import ./plan { Plan, house_plan }
+import ./week { night_count }
+
+// How many travelers would have booked a hotel, but for each of these.
+pub data Refused { sold_out: Size = 0, min_stay: Size = 0 }
+
+// All that happened in one round. `plans` and `refused` have an item for each hotel.
+pub data Closing {
+  plans: List<Plan>,
+  travelers: Size,
+  bookings: List<Booking>,
+  refused: List<Refused>,
+}
+
+// Returns the bookings that are left after these rounds, oldest first.
+pub fn standing(closings: [Closing]) -> List<Booking> {
+  closings.flat_map(closing => closing.bookings).filter(it => it.stands_after(closings.size))
+}
+
+// A hotel that sealed nothing keeps its last plan.
+fn plans_in_force(earlier: [Closing], sealed: [Plan?]) -> List<Plan> {
+  claim result.size == sealed.size
+  claim every hotel in 0..sealed.size {
+    if sealed[hotel] is some(plan) { result[hotel] == plan }
+  }
+
+  List.filled_by(sealed.size, hotel => {
+    sealed[hotel] else if earlier.last() is some(last) { last.plans[hotel] } else { house_plan }
+  })
+}
+
+fn count_refused(hotel_count: Size, denials: [Denial]) -> List<Refused> {
+  var counts = List.filled(hotel_count, Refused {})
+  for denial in denials {
+    edit refused = counts[denial.hotel]
+    match denial.obstacle {
+      :min_stay => refused.min_stay += 1
+      :one_night_full(_) | :several_nights_full => refused.sold_out += 1
+    }
+  }
+
+  counts
+}
+
+// Closes the round after `earlier`. `sealed` has each hotel's plan, if it sealed one. Nothing else
+// goes in, so neither the clock nor the order of sealing can affect what comes out.
+pub fn close(setup: Setup, round: Round, earlier: [Closing], sealed: [Plan?]) -> Closing
+    uses nothing {
+  require earlier.size == round - 1
+  claim result.plans.size == sealed.size
+  claim every hotel in 0..sealed.size {
+    if sealed[hotel] is some(plan) { result.plans[hotel] == plan }
+  }
+
+  claim every booking in result.bookings {
+    market.is_fair_deal(booking, result.plans, crowd.for_round(setup, sealed.size, round))
+  }
+
+  claim every i in 1..result.bookings.size {
+    result.bookings[i - 1].traveler < result.bookings[i].traveler
+  }
+
+  claim every hotel in 0..sealed.size {
+    every night in 0..night_count {
+      sold = rooms_taken(result.bookings, hotel, night)
+      limit = setup.rooms + result.plans[hotel].overbook[night]
+      sold == 0 or rooms_taken(standing(earlier), hotel, night) + sold <= limit
+    }
+  }
+
+  plans = plans_in_force(earlier, sealed)
+  travelers = crowd.for_round(setup, sealed.size, round)
+  sales = market.sell(round, setup.rooms, plans, standing(earlier), travelers)
+  refused = count_refused(plans.size, sales.denials)
+  Closing { plans, travelers: travelers.size, bookings: sales.bookings, refused }
+}

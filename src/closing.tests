@@ -1,0 +1,30 @@
+const setup = Setup { rooms: 10, rounds: 3, compensation: 200, seed: 7 }
+const cheap = Plan { prices: [10; 7] }
+
+test "a hotel that seals nothing keeps its last plan, or else the house plan" {
+  first = close(setup, 1, [], [cheap, none])
+  expect first.plans == [cheap, house_plan]
+  expect close(setup, 2, [first], [none, none]).plans == [cheap, house_plan]
+}
+
+test "a booking holds its rooms until the end of the round in which it's canceled" {
+  // One hotel sells out of Saturdays at once, and then only has those that come back.
+  busy = Setup { ..setup, rooms: 100 }
+  sealed: List<Plan?> = [cheap, Plan { prices: [100_000; 7] }]
+  var closings = List<Closing>(), free = 100
+  for round in 1..=3 {
+    closings.push(close(busy, round, closings, sealed))
+    expect free > 0 and closings[round - 1].bookings.count(it => it.stay.covers(5)) == free
+
+    everyone = closings.flat_map(closing => closing.bookings)
+    free = everyone.count(it => it.stay.covers(5) and it.cancels_in == round)
+    expect standing(closings).count(it => it.stay.covers(5)) == 100 - free
+  }
+}
+
+test "a refusal is counted against its cause" {
+  fussy = Plan { ..cheap, min_stays: [7; 7] }
+  closing = close(Setup { ..setup, rounds: 1 }, 1, [], [fussy, Plan { prices: [50; 7] }])
+  expect closing.refused[0] == Refused { min_stay: closing.travelers }
+  expect closing.refused[1] == Refused { sold_out: closing.travelers - closing.bookings.size }
+}
