@@ -47,6 +47,11 @@ pub fn Viewer.if_trainer<T: Copy>(self, value: T) -> T? {
   if @is_trainer() { value } else { none }
 }
 
+// A hotel's sales and overbooking are kept from its rivals until the game has finished.
+pub fn Viewer.may_see_books(self, hotel: Size) -> Bool {
+  @is_trainer() or @hotel() == hotel or @game.stage is :finished
+}
+
 pub fn Viewer.require_trainer(self) {
   if not @is_trainer() {
     fail error.forbidden("only the trainer can do that", code: "not_trainer")

@@ -215,6 +215,96 @@ test "the trainer closes each round in turn, and a late plan is refused" with sc
   })
 }
 
+test "after a closing, rivals see each other's prices but not their books" with scenarios {
+  with_server(() => {
+    class = class_in_play()
+    round = "{class.path}/rounds/1"
+    _ = class.ann.put("{round}/plan", flat(100))
+    expect class.bo.get(round).status() == 404
+    _ = class.close(1)
+
+    rival = class.bo.get(round)
+    expect rival.json_at("hotels.0")
+      == `{"name":"Alder","prices":[` + "100.00,".repeat(6) + `100.00],"min_stays":[1,1,1,1,1,1,1]}`
+    expect rival.text_at("hotels.1.prices.0") == "150.00"
+
+    books = class.ann.get(round).json_at("hotels.0.books")
+    expect class.tess.get(round).json_at("hotels.0.books") == books
+
+    for later in 2..=3 { _ = class.close(later) }
+    expect class.bo.get(round).json_at("hotels.0.books") == books
+  })
+}
+
+// Plays a whole game with a fixed seed, and returns all that the trainer sees of its rounds.
+fn play(tess: TestClient, joiners: [(TestClient, Text)], take_turns: fn(Str)) -> List<Text> {
+  made = tess.post("/games", `{"title":"May","rooms":10,"rounds":2,"seed":5}`)
+  path = "/games/{made.text_at("id")}"
+  for (player, name) in joiners { _ = open_hotel(player, made.text_at("code"), name) }
+  _ = tess.post("{path}/start", "")
+
+  List.filled_by(2, i => {
+    round = "{path}/rounds/{i + 1}"
+    take_turns("{round}/plan")
+    expect tess.post("{round}/close", "").status() == 200
+    tess.get(round).json_at("hotels")
+  })
+}
+
+test "joining first, sealing first, waiting and revising all change nothing" with scenarios {
+  with_server(() => {
+    (tess, ann, bo) = (sign_up("tess"), sign_up("ann"), sign_up("bo"))
+    ann_first = play(tess, [(ann, "Alder"), (bo, "Birch")], plan => {
+      for player in [ann, bo] { _ = player.put(plan, flat(100)) }
+    })
+
+    bo_first = play(tess, [(bo, "Birch"), (ann, "Alder")], plan => {
+      _ = bo.put(plan, flat(100))
+      wait(1h)
+      for price in [1, 100] { _ = ann.put(plan, flat(price)) }
+    })
+
+    expect ann_first == bo_first
+  })
+}
+
+test "when a plan and two closings race, the round closes once, with the plan if it was accepted"
+    with scenarios {
+  with_server(() => {
+    class = class_in_play()
+    round = "{class.path}/rounds/1"
+    statuses = simulate(only: [], () => tasks.map_index(3, i => {
+      if i == 0 {
+        class.ann.put("{round}/plan", flat(99)).status()
+      } else {
+        class.close(1).status()
+      }
+    }))
+
+    expect statuses[1..].sorted() == [200, 409] and statuses[0] is 200 | 409
+    expect class.tess.get(class.path).int_at("open_round") == 2
+    price = class.tess.get(round).text_at("hotels.0.prices.0")
+    expect price == if statuses[0] == 200 { "99.00" } else { "150.00" }
+  })
+}
+
+test "whatever fails, an accepted plan counts, and a retry closes the round just once"
+    with scenarios {
+  with_server(() => {
+    class = class_in_play()
+    round = "{class.path}/rounds/1"
+    (sealed, closed) = simulate(() => (class.ann.put("{round}/plan", flat(99)), class.close(1)))
+
+    was_saved = class.tess.get(round).status() == 200
+    if closed.end is :status(200) { expect was_saved }
+    expect class.close(1).status() == if was_saved { 409 } else { 200 }
+    expect class.tess.get(class.path).int_at("open_round") == 2
+    if sealed.end is :status(200) {
+      expect class.tess.get(round).text_at("hotels.0.prices.0") == "99.00"
+    }
+  })
+}
+
 test "deleting a game leaves none of its rows" with scenarios {
   with_server(() => {
     class = class_in_play()
@@ -231,12 +321,17 @@ test "deleting a game leaves none of its rows" with scenarios {
 fn set_up_customer(name: Str) -> Customer {
   (trainer, spare) = (sign_up(name), log_in(name))
   players = [sign_up("{name}1"), sign_up("{name}2")]
-  made = trainer.post("/games", json.object().put("title", name).put("rounds", 1).finish())
+  made = trainer.post(
+    "/games",
+    json.object().put("title", name).put("rounds", 2).put("rooms", 2).finish(),
+  )
   for at, player in players { _ = open_hotel(player, made.text_at("code"), "{name} {at}") }
 
   path = "/games/{made.text_at("id")}"
   _ = trainer.post("{path}/start", "")
   _ = players[0].put("{path}/rounds/1/plan", flat(100))
+  _ = trainer.post("{path}/rounds/1/close", "")
+  _ = players[0].put("{path}/rounds/2/plan", flat(110))
 
   Customer {
     people: [trainer, players[0], players[1]],

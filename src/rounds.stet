@@ -9,12 +9,14 @@ import ./closing
 import ./game { Game, Round }
 import ./lobby
 import ./plan { Plan }
+import ./results { Results }
 import ./state { database }
 
 pub fn add_routes(edit router: http.Router<Text>) {
   // allow(mass-assignment): a plan is just what its player chooses
   router.write("PUT /games/:id/rounds/:round/plan", seal)
   router.read("GET /games/:id/rounds/:round/plan", show_plan)
+  router.read("GET /games/:id/rounds/:round", show_results)
 
   // The largest game's crowd may take longer than a request is usually given.
   router.with(http.Options { cpu: 2s }, group => {
@@ -53,5 +55,14 @@ fn close(caller: SignedIn<Text>, request: Request, id: Str, round: Round) -> Res
     stage = game.next_stage() else panic("an open round has a stage after it")
     state.put_game(id, Game { ..game, stage })
     http.json_of(200, lobby.view(state, access.writer_for(state, tx, id)))
+  })
+}
+
+fn show_results(caller: SignedIn<Text>, request: Request, id: Str, round: Round) -> Results {
+  database.read(request, state => {
+    viewer = access.viewer_for(state, caller, id)
+    closings = access.closings(state, viewer)
+    if round > closings.size { fail error.not_found("that round hasn't closed") }
+    results.view(viewer, closings[..round])
   })
 }

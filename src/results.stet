@@ -1,0 +1,73 @@
+// What a player or the trainer is shown of a round that has closed.
+import json { Json }
+import ./access { Viewer }
+import ./booking { Booking, Occupancy, occupancy }
+import ./closing { Closing, Refused, standing }
+import ./game { Round }
+import ./money { Money, Rate }
+import ./plan { Overbooking }
+import ./week { Day, Length, Stay, night_count }
+
+pub data StayView is Json { guest: Text, arrival: Day, nights: Length, price: Money }
+
+// A guest is known by their round and their place in its crowd, as in "2-17".
+pub fn stay_view(round: Round, traveler: Size, stay: Stay, price: Money) -> StayView {
+  StayView {
+    guest: "{round}-{traveler + 1}",
+    arrival: Day.all[stay.arrival],
+    nights: stay.nights,
+    price,
+  }
+}
+
+pub fn booking_view(booking: Booking) -> StayView {
+  stay_view(booking.round, booking.traveler, booking.stay, booking.price)
+}
+
+// What only a hotel's player and the trainer know, until the game ends.
+data Books {
+  overbook: [Overbooking; night_count],
+  rooms_booked: Occupancy,  // This and the value cover all the bookings that still stand.
+  booked_value: Money,
+  refused: Refused,
+  booked: List<StayView>,
+  canceled: List<StayView>,
+}
+
+data HotelResults {
+  name: Text,
+  prices: [Rate; night_count],
+  min_stays: [Length; night_count],
+  books: Books?,
+}
+
+pub data Results is Json { round: Round, travelers: Size, hotels: List<HotelResults> }
+
+// `closings` ends with the round to show.
+pub fn view(viewer: Viewer, closings: [Closing]) -> Results {
+  round = closings.size
+  last = closings[round - 1]
+  left = standing(closings)
+  canceled = closings.flat_map(closing => closing.bookings.filter(it => it.cancels_in == round))
+
+  var hotels = List<HotelResults>()
+  for hotel, plan in last.plans {
+    books = if not viewer.may_see_books(hotel) {
+      none
+    } else {
+      some(Books {
+        overbook: plan.overbook,
+        rooms_booked: occupancy(left, hotel),
+        booked_value: left.filter(it => it.hotel == hotel).sum(it => it.price),
+        refused: last.refused[hotel],
+        booked: last.bookings.filter(it => it.hotel == hotel).map(booking_view),
+        canceled: canceled.filter(it => it.hotel == hotel).map(booking_view),
+      })
+    }
+
+    name = viewer.game.hotels[hotel].name
+    hotels.push(HotelResults { name, prices: plan.prices, min_stays: plan.min_stays, books })
+  }
+
+  Results { round, travelers: last.travelers, hotels }
+}
