@@ -46,6 +46,7 @@ pub const max_hotels = 20
 pub table Refusal | message: Literal {
   already_started | "the game has already started"
   round_not_open  | "that round isn't open"
+  not_finished    | "the game hasn't finished"
   too_few_hotels  | "a game needs at least two hotels"
   town_is_full    | "a game has at most 20 hotels"
   name_taken      | "another hotel has that name"

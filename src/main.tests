@@ -7,6 +7,7 @@ import server/scenarios {
   Reply, TestClient, anonymous, as_user, day, kill, start, stored_rows, wait,
 }
 import server/two_worlds
+import ./money { Money }
 
 fn with_server(scenario: fn()) { scenarios.run(main, scenario) }
 
@@ -305,6 +306,53 @@ test "whatever fails, an accepted plan counts, and a retry closes the round just
   })
 }
 
+fn money_at(reply: Reply, path: Str) -> Money {
+  Money.read(reply.text_at(path)) else panic("not money")
+}
+
+test "the report's earnings can be worked out from what each round showed" with scenarios {
+  with_server(() => {
+    class = class_in_play()
+    var agreed = Map<Text, Money>()
+    for round in 1..=3 {
+      expect is_refused(class.ann.get("{class.path}/report"), "not_finished")
+      plan = json.object()
+        .put("prices", List.filled(7, 60 + 20 * round))
+        .put("overbook", List.filled(7, 8))
+      _ = class.ann.put("{class.path}/rounds/{round}/plan", plan.finish())
+      _ = class.close(round)
+
+      (seen, books) = (class.ann.get("{class.path}/rounds/{round}"), "hotels.0.books")
+      for i in 0..seen.int_at("{books}.booked.size") {
+        price = money_at(seen, "{books}.booked.{i}.price")
+        expect price.units == 100 * (60 + 20 * round) * seen.int_at("{books}.booked.{i}.nights")
+        agreed[seen.text_at("{books}.booked.{i}.guest")] = price
+      }
+
+      for i in 0..seen.int_at("{books}.canceled.size") {
+        expect agreed.swap_remove(seen.text_at("{books}.canceled.{i}.guest")) is not none
+      }
+
+      expect money_at(seen, "{books}.booked_value") == agreed.values().sum()
+    }
+
+    report = class.bo.get("{class.path}/report")
+    alder = if report.text_at("hotels.0.name") == "Alder" { "hotels.0" } else { "hotels.1" }
+    turned_away = "{alder}.accounts.turned_away"
+    expect report.int_at("{turned_away}.size") > 0
+
+    var costs: Money = 0
+    for i in 0..report.int_at("{turned_away}.size") {
+      guest = "{turned_away}.{i}.booking"
+      expect agreed.swap_remove(report.text_at("{guest}.guest"))
+        == money_at(report, "{guest}.price")
+      costs += money_at(report, "{turned_away}.{i}.cost")
+    }
+
+    expect money_at(report, "{alder}.accounts.earnings") == agreed.values().sum() - costs
+  })
+}
+
 test "deleting a game leaves none of its rows" with scenarios {
   with_server(() => {
     class = class_in_play()
@@ -317,21 +365,27 @@ test "deleting a game leaves none of its rows" with scenarios {
   })
 }
 
+// Starts a game of two rounds, and plays it until that many have closed.
+fn play_small_game(title: Str, trainer: TestClient, players: [TestClient], closed: Int) {
+  setup = json.object().put("title", title).put("rounds", 2).put("rooms", 2)
+  made = trainer.post("/games", setup.finish())
+  for at, player in players { _ = open_hotel(player, made.text_at("code"), "{title} {at}") }
+
+  path = "/games/{made.text_at("id")}"
+  _ = trainer.post("{path}/start", "")
+  for round in 1..=2 {
+    _ = players[0].put("{path}/rounds/{round}/plan", flat(100))
+    if round <= closed { _ = trainer.post("{path}/rounds/{round}/close", "") }
+  }
+
+  _ = trainer.get("{path}/report")
+}
+
 // The next two tests find each route by themselves, starting from what this does.
 fn set_up_customer(name: Str) -> Customer {
   (trainer, spare) = (sign_up(name), log_in(name))
   players = [sign_up("{name}1"), sign_up("{name}2")]
-  made = trainer.post(
-    "/games",
-    json.object().put("title", name).put("rounds", 2).put("rooms", 2).finish(),
-  )
-  for at, player in players { _ = open_hotel(player, made.text_at("code"), "{name} {at}") }
-
-  path = "/games/{made.text_at("id")}"
-  _ = trainer.post("{path}/start", "")
-  _ = players[0].put("{path}/rounds/1/plan", flat(100))
-  _ = trainer.post("{path}/rounds/1/close", "")
-  _ = players[0].put("{path}/rounds/2/plan", flat(110))
+  for closed in 1..=2 { play_small_game(name, trainer, players, closed) }
 
   Customer {
     people: [trainer, players[0], players[1]],

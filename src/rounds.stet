@@ -6,9 +6,10 @@ import server/private_rows { Private }
 import server/verbs { Verbs }
 import ./access
 import ./closing
-import ./game { Game, Round }
+import ./game { Game, Refusal, Round }
 import ./lobby
 import ./plan { Plan }
+import ./report { Report }
 import ./results { Results }
 import ./state { database }
 
@@ -17,6 +18,7 @@ pub fn add_routes(edit router: http.Router<Text>) {
   router.write("PUT /games/:id/rounds/:round/plan", seal)
   router.read("GET /games/:id/rounds/:round/plan", show_plan)
   router.read("GET /games/:id/rounds/:round", show_results)
+  router.read("GET /games/:id/report", show_report)
 
   // The largest game's crowd may take longer than a request is usually given.
   router.with(http.Options { cpu: 2s }, group => {
@@ -64,5 +66,13 @@ fn show_results(caller: SignedIn<Text>, request: Request, id: Str, round: Round)
     closings = access.closings(state, viewer)
     if round > closings.size { fail error.not_found("that round hasn't closed") }
     results.view(viewer, closings[..round])
+  })
+}
+
+fn show_report(caller: SignedIn<Text>, request: Request, id: Str) -> Report {
+  database.read(request, state => {
+    viewer = access.viewer_for(state, caller, id)
+    if viewer.game.stage is not :finished { fail Refusal.not_finished.to_error() }
+    report.of(viewer.game, access.closings(state, viewer))
   })
 }

@@ -1,0 +1,74 @@
+// The final report, which shows every hotel's results to everyone in the game.
+import json { Json }
+import ./booking { Booking, Occupancy, occupancy }
+import ./closing { Closing, Refused, standing }
+import ./festival
+import ./game { Game, Setup }
+import ./money { Money }
+import ./results { StayView, booking_view }
+
+// The guest pays nothing, and the hotel pays them `cost`.
+data TurnedAway { booking: StayView, cost: Money }
+
+data Accounts {
+  earnings: Money,
+  room_income: Money,
+  overbooking_cost: Money,
+  guests_stayed: Size,
+  rooms_filled: Occupancy,
+  turned_away: List<TurnedAway>,
+}
+
+data HotelReport { rank: Int, name: Text, accounts: Accounts, refused: Refused }
+
+// The hotels are in order of earnings. Those that earned the same share a rank.
+pub data Report is Json { hotels: List<HotelReport> }
+
+fn settle(setup: Setup, hotel: Size, bookings: [Booking]) -> Accounts {
+  claim result.earnings == result.room_income - result.turned_away.sum(it => it.cost)
+  claim result.overbooking_cost == result.turned_away.sum(it => it.cost)
+  claim result.room_income
+    == festival.check_in(hotel, setup.rooms, bookings).stayed.sum(it => it.price)
+  claim result.turned_away.size == festival.check_in(hotel, setup.rooms, bookings).turned_away.size
+  claim every guest in result.turned_away {
+    guest.cost == setup.compensation * guest.booking.nights
+  }
+
+  guests = festival.check_in(hotel, setup.rooms, bookings)
+  turned_away = guests.turned_away.map(booking => {
+    TurnedAway { booking: booking_view(booking), cost: setup.compensation * booking.stay.nights }
+  })
+
+  room_income = guests.stayed.sum(it => it.price)
+  overbooking_cost = turned_away.sum(it => it.cost)
+  Accounts {
+    earnings: room_income - overbooking_cost,
+    room_income,
+    overbooking_cost,
+    guests_stayed: guests.stayed.size,
+    rooms_filled: occupancy(guests.stayed, hotel),
+    turned_away,
+  }
+}
+
+pub fn of(game: Game, closings: [Closing]) -> Report {
+  claim result.hotels.size == game.hotels.size
+  claim every hotel in result.hotels {
+    Accounts { earnings, room_income, turned_away, .. } = hotel.accounts
+    earnings == room_income - turned_away.sum(it => it.cost)
+  }
+
+  bookings = standing(closings)
+  accounts = List.filled_by(game.hotels.size, hotel => settle(game.setup, hotel, bookings))
+  hotels = List.filled_by(accounts.size, hotel => HotelReport {
+    rank: 1 + accounts.count(other => other.earnings > accounts[hotel].earnings),
+    name: game.hotels[hotel].name,
+    accounts: accounts[hotel],
+    refused: Refused {
+      sold_out: closings.sum(closing => closing.refused[hotel].sold_out),
+      min_stay: closings.sum(closing => closing.refused[hotel].min_stay),
+    },
+  })
+
+  Report { hotels: hotels.sorted_by(it => it.rank) }
+}
