@@ -3,6 +3,7 @@
 import ./booking { Booking, rooms_taken }
 import ./crowd
 import ./game { Round, Setup }
+import ./lost { Loss }
 import ./market { Denial }
 import ./plan { Plan, house_plan }
 import ./week { night_count }
@@ -16,6 +17,7 @@ pub data Closing {
   travelers: Size,
   bookings: List<Booking>,
   refused: List<Refused>,
+  lost: List<Loss> = [],
 }
 
 // Returns the bookings that are left after these rounds, oldest first.
@@ -41,7 +43,7 @@ fn count_refused(hotel_count: Size, denials: [Denial]) -> List<Refused> {
     edit refused = counts[denial.hotel]
     match denial.obstacle {
       :min_stay => refused.min_stay += 1
-      :one_night_full(_) | :several_nights_full => refused.sold_out += 1
+      :one_room_short(_) | :sold_out => refused.sold_out += 1
     }
   }
 
@@ -76,7 +78,10 @@ pub fn close(setup: Setup, round: Round, earlier: [Closing], sealed: [Plan?]) ->
 
   plans = plans_in_force(earlier, sealed)
   travelers = crowd.for_round(setup, sealed.size, round)
-  sales = market.sell(round, setup.rooms, plans, standing(earlier), travelers)
+  held = standing(earlier)
+  sales = market.sell(round, setup.rooms, plans, held, travelers)
   refused = count_refused(plans.size, sales.denials)
-  Closing { plans, travelers: travelers.size, bookings: sales.bookings, refused }
+  lost_before = earlier.flat_map(closing => closing.lost)
+  losses = lost.find(round, plans, travelers, sales.denials, held + sales.bookings, lost_before)
+  Closing { plans, travelers: travelers.size, bookings: sales.bookings, refused, lost: losses }
 }

@@ -353,6 +353,30 @@ test "the report's earnings can be worked out from what each round showed" with 
   })
 }
 
+test "the report shows the long bookings that an early, cheap sale kept out" with scenarios {
+  with_server(() => {
+    class = class_in_play()
+    only_saturday_fills: List<Int> = [200, 200, 200, 200, 200, 0, 200]
+    for round in 1..=3 {
+      price = if round == 1 { 40 } else { 110 }
+      plan = json.object().put("prices", List.filled(7, price)).put("overbook", only_saturday_fills)
+      _ = class.ann.put("{class.path}/rounds/{round}/plan", plan.finish())
+      _ = class.bo.put("{class.path}/rounds/{round}/plan", flat(100_000))
+      _ = class.close(round)
+    }
+
+    report = class.ann.get("{class.path}/report")
+    expect report.int_at("hotels.1.lost_bookings.size") == 0
+
+    worst = "hotels.0.lost_bookings.0"
+    expect report.text_at("{worst}.night") == "saturday"
+    expect money_at(report, "{worst}.night_sold_at") == 40
+    expect money_at(report, "{worst}.shortfall").units
+      == 100
+        * (110 * report.int_at("{worst}.wanted.nights") - 40 * report.int_at("{worst}.sold.nights"))
+  })
+}
+
 test "deleting a game leaves none of its rows" with scenarios {
   with_server(() => {
     class = class_in_play()

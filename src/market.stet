@@ -7,7 +7,8 @@ import ./money { Money }
 import ./plan { Plan }
 import ./week { Night, Stay, night_count }
 
-pub type Obstacle = min_stay | one_night_full(Night) | several_nights_full
+// `one_room_short` means that one more room on that night was all that the stay needed.
+pub type Obstacle = min_stay | one_room_short(Night) | sold_out
 
 // A traveler would have booked this hotel, but it couldn't take them.
 pub data Denial { traveler: Size, hotel: Size, obstacle: Obstacle }
@@ -35,9 +36,10 @@ fn obstacle_to(stay: Stay, plan: Plan, rooms: Rooms, taken: Occupancy) -> Obstac
 
   var found: Obstacle? = none
   for night in stay.arrival..stay.departure() {
-    if taken[night] < rooms + plan.overbook[night] { continue }
-    if found is not none { return :several_nights_full }
-    found = :one_night_full(night)
+    limit = rooms + plan.overbook[night]
+    if taken[night] < limit { continue }
+    if found is not none or taken[night] > limit { return :sold_out }
+    found = :one_room_short(night)
   }
 
   found

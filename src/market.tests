@@ -41,8 +41,8 @@ test "a stay isn't split, even if each night is free somewhere" {
   sales = sell(1, 1, [house_plan, dear], [], [wants(0, 1), wants(1, 2), wants(1, 1), wants(0, 2)])
   expect sales.bookings.map(booking => booking.traveler) == [0, 1, 2]
   expect sales.denials[1..] == [
-    Denial { traveler: 3, hotel: 0, obstacle: :several_nights_full },
-    Denial { traveler: 3, hotel: 1, obstacle: :one_night_full(1) },
+    Denial { traveler: 3, hotel: 0, obstacle: :sold_out },
+    Denial { traveler: 3, hotel: 1, obstacle: :one_room_short(1) },
   ]
 }
 

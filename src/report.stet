@@ -4,11 +4,12 @@ import ./booking { Booking, Occupancy, occupancy }
 import ./closing { Closing, Refused, standing }
 import ./festival
 import ./game { Game, Setup }
-import ./money { Money }
-import ./results { StayView, booking_view }
+import ./money { Money, Rate }
+import ./results { BookingView, booking_view }
+import ./week { Day }
 
 // The guest pays nothing, and the hotel pays them `cost`.
-data TurnedAway { booking: StayView, cost: Money }
+data TurnedAway { booking: BookingView, cost: Money }
 
 data Accounts {
   earnings: Money,
@@ -19,7 +20,22 @@ data Accounts {
   turned_away: List<TurnedAway>,
 }
 
-data HotelReport { rank: Int, name: Text, accounts: Accounts, refused: Refused }
+// The hotel lost `wanted` because it had let `sold` have `night`, for `night_sold_at`.
+data LostBooking {
+  wanted: BookingView,
+  night: Day,
+  night_sold_at: Rate,
+  sold: BookingView,
+  shortfall: Money,
+}
+
+data HotelReport {
+  rank: Int,
+  name: Text,
+  accounts: Accounts,
+  refused: Refused,
+  lost_bookings: List<LostBooking>,  // the largest shortfall first
+}
 
 // The hotels are in order of earnings. Those that earned the same share a rank.
 pub data Report is Json { hotels: List<HotelReport> }
@@ -51,6 +67,17 @@ fn settle(setup: Setup, hotel: Size, bookings: [Booking]) -> Accounts {
   }
 }
 
+fn lost_bookings(hotel: Size, closings: [Closing]) -> List<LostBooking> {
+  losses = closings.flat_map(closing => closing.lost.filter(loss => loss.sold.hotel == hotel))
+  losses.sorted_by(loss => -loss.shortfall().units).map(loss => LostBooking {
+    wanted: booking_view(loss.wanted),
+    night: Day.all[loss.night],
+    night_sold_at: closings[loss.sold.round - 1].plans[hotel].prices[loss.night],
+    sold: booking_view(loss.sold),
+    shortfall: loss.shortfall(),
+  })
+}
+
 pub fn of(game: Game, closings: [Closing]) -> Report {
   claim result.hotels.size == game.hotels.size
   claim every hotel in result.hotels {
@@ -68,6 +95,7 @@ pub fn of(game: Game, closings: [Closing]) -> Report {
       sold_out: closings.sum(closing => closing.refused[hotel].sold_out),
       min_stay: closings.sum(closing => closing.refused[hotel].min_stay),
     },
+    lost_bookings: lost_bookings(hotel, closings),
   })
 
   Report { hotels: hotels.sorted_by(it => it.rank) }

@@ -6,22 +6,19 @@ import ./closing { Closing, Refused, standing }
 import ./game { Round }
 import ./money { Money, Rate }
 import ./plan { Overbooking }
-import ./week { Day, Length, Stay, night_count }
+import ./week { Day, Length, night_count }
 
-pub data StayView is Json { guest: Text, arrival: Day, nights: Length, price: Money }
+pub data BookingView is Json { guest: Text, arrival: Day, nights: Length, price: Money }
 
 // A guest is known by their round and their place in its crowd, as in "2-17".
-pub fn stay_view(round: Round, traveler: Size, stay: Stay, price: Money) -> StayView {
-  StayView {
+pub fn booking_view(booking: Booking) -> BookingView {
+  Booking { round, traveler, stay, price, .. } = booking
+  BookingView {
     guest: "{round}-{traveler + 1}",
     arrival: Day.all[stay.arrival],
     nights: stay.nights,
     price,
   }
-}
-
-pub fn booking_view(booking: Booking) -> StayView {
-  stay_view(booking.round, booking.traveler, booking.stay, booking.price)
 }
 
 // What only a hotel's player and the trainer know, until the game ends.
@@ -30,8 +27,8 @@ data Books {
   rooms_booked: Occupancy,  // This and the value cover all the bookings that still stand.
   booked_value: Money,
   refused: Refused,
-  booked: List<StayView>,
-  canceled: List<StayView>,
+  booked: List<BookingView>,
+  canceled: List<BookingView>,
 }
 
 data HotelResults {
