@@ -8,6 +8,7 @@ import ./access { Viewer }
 import ./game { Game, Name, Rooms, Round, Seed, Setup }
 import ./money { Compensation }
 import ./state { database, State }
+import ./week { Day }
 
 pub fn add_routes(edit router: http.Router<Text>) {
   router.write("POST /games", create)
@@ -20,6 +21,9 @@ pub fn add_routes(edit router: http.Router<Text>) {
 
 pub data HotelView { name: Text, is_yours: Bool, has_sealed: Bool? }
 
+// What's on each night, so that players can tell which will be busy.
+pub data Event { night: Day, event: Text, percent_of_crowd: Int }
+
 pub data GameView is Json {
   id: Text,
   title: Text,
@@ -29,6 +33,7 @@ pub data GameView is Json {
   stage: Text,
   open_round: Round?,
   hotels: List<HotelView>,
+  week: List<Event>,
   // Only the trainer gets these. A player who had the seed could work out every traveler.
   code: Text?,
   seed: Seed?,
@@ -58,6 +63,7 @@ pub fn view(state: State, viewer: Viewer) -> GameView {
     stage,
     open_round,
     hotels,
+    week: Day.all.map(day => Event { night: day, event: day.event, percent_of_crowd: day.draw }),
     code: viewer.if_trainer(game.code),
     seed: viewer.if_trainer(seed),
   }

@@ -121,6 +121,16 @@ test "players join by the code, and see neither it nor the seed" with scenarios 
   })
 }
 
+test "a game lists the week's events, and the share of the crowd that each draws" with scenarios {
+  with_server(() => {
+    Class { path, ann, .. } = class_in_lobby()
+    seen = ann.get(path)
+    expect seen.json_at("week.5")
+      == `{"night":"saturday","event":"Headline concert","percent_of_crowd":38}`
+    expect List.filled_by(7, night => seen.int_at("week.{night}.percent_of_crowd")).sum() == 100
+  })
+}
+
 test "when two players ask for one name at once, only one gets it" with scenarios {
   with_server(() => {
     code = class_in_lobby().code
