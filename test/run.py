@@ -1,0 +1,116 @@
+#!/usr/bin/env python3
+# Plays the largest games that the limits allow through the built server, and kills it part way.
+# The program's path is in PROGRAM, and a free port is in PORT.
+import http.client
+import json
+import os
+import socket
+import subprocess
+import time
+from decimal import Decimal
+
+PORT = int(os.environ["PORT"])
+HOTELS, ROOMS, COMPENSATION = 20, 200, 100_000
+
+
+def start():
+    server = subprocess.Popen([os.environ["PROGRAM"]], stderr=open("server.log", "a"))
+    while server.poll() is None:
+        try:
+            socket.create_connection(("127.0.0.1", PORT)).close()
+            return server
+        except ConnectionRefusedError:
+            time.sleep(0.05)
+    raise AssertionError("the server didn't start")
+
+
+def call(token, method, path, body=None):
+    headers = {"Content-Type": "application/json"}
+    if token:
+        headers["Authorization"] = f"Bearer {token}"
+    connection = http.client.HTTPConnection("127.0.0.1", PORT, timeout=30)
+    connection.request(method, path, None if body is None else json.dumps(body), headers)
+    response = connection.getresponse()
+    text = response.read()
+    connection.close()
+    assert response.status < 300, (method, path, response.status, text)
+    return json.loads(text, parse_float=Decimal) if text else None
+
+
+def sign_up(name):
+    return call(None, "POST", "/join", {"name": name, "password": "a long password"})["token"]
+
+
+def play(trainer, players, rounds, overbook):
+    """Plays a game at prices that fill every hotel, and returns its path."""
+    setup = {"title": "Largest", "rooms": ROOMS, "rounds": rounds, "compensation": COMPENSATION}
+    game = call(trainer, "POST", "/games", {**setup, "seed": 1})
+    path = f"/games/{game['id']}"
+    for at, player in enumerate(players):
+        call(player, "POST", "/hotels", {"code": game["code"], "name": f"Hotel {at}"})
+    call(trainer, "POST", f"{path}/start")
+
+    for round in range(1, rounds + 1):
+        for at, player in enumerate(players):
+            plan = {"prices": [20 + at + round + 0.25] * 7, "overbook": [overbook] * 7}
+            call(player, "PUT", f"{path}/rounds/{round}/plan", plan)
+        call(trainer, "POST", f"{path}/rounds/{round}/close")
+    return path
+
+
+def audit(trainer, path, rounds):
+    """Works out each hotel's earnings from the rounds' results, and compares them with the report."""
+    books, guests = {}, set()
+    for round in range(1, rounds + 1):
+        for hotel in call(trainer, "GET", f"{path}/rounds/{round}")["hotels"]:
+            standing = books.setdefault(hotel["name"], {})
+            for booking in hotel["books"]["booked"]:
+                assert booking["guest"] not in guests, booking
+                assert booking["price"] == booking["nights"] * hotel["prices"][0], booking
+                guests.add(booking["guest"])
+                standing[booking["guest"]] = booking
+            for booking in hotel["books"]["canceled"]:
+                assert standing.pop(booking["guest"]) == booking
+
+    report = call(trainer, "GET", f"{path}/report")
+    assert len(report["hotels"]) == HOTELS
+    for hotel in report["hotels"]:
+        standing, accounts = books[hotel["name"]], hotel["accounts"]
+        for guest in accounts["turned_away"]:
+            assert standing.pop(guest["booking"]["guest"]) == guest["booking"]
+            assert guest["cost"] == COMPENSATION * guest["booking"]["nights"]
+        income = sum(booking["price"] for booking in standing.values())
+        costs = sum(guest["cost"] for guest in accounts["turned_away"])
+        assert accounts["room_income"] == income and accounts["earnings"] == income - costs
+        assert max(accounts["rooms_filled"]) <= ROOMS
+    return report
+
+
+def main():
+    server = start()
+    try:
+        trainer = sign_up("trainer")
+        players = [sign_up(f"player{at}") for at in range(HOTELS)]
+
+        # One round has the largest crowd. No overbooking makes the most refusals, and full
+        # overbooking the most bookings.
+        for rounds, overbook in [(1, 0), (1, 200), (20, 0), (20, 200)]:
+            path = play(trainer, players, rounds, overbook)
+            report = audit(trainer, path, rounds)
+            turned_away = any(hotel["accounts"]["turned_away"] for hotel in report["hotels"])
+            assert turned_away == (overbook > 0)
+
+        server.kill()
+        server.wait()
+        server = start()
+        assert call(players[0], "GET", f"{path}/report") == report
+        call(trainer, "DELETE", path)
+
+        server.terminate()
+        assert server.wait(30) == 0
+    finally:
+        server.kill()
+
+
+if __name__ == "__main__":
+    main()
