@@ -22,6 +22,12 @@ pub data Closing {
 
 // Returns the bookings that are left after these rounds, oldest first.
 pub fn standing(closings: [Closing]) -> List<Booking> {
+  claim every booking: Booking {
+    result.has(booking)
+      == (closings.any(closing => closing.bookings.has(booking))
+        and not (booking.cancels_in is some(last) and last <= closings.size))
+  }
+
   closings.flat_map(closing => closing.bookings).filter(it => it.stands_after(closings.size))
 }
 

@@ -22,9 +22,11 @@ test "a booking holds its rooms until the end of the round in which it's cancele
   }
 }
 
-test "a refusal is counted against its cause" {
-  fussy = Plan { ..cheap, min_stays: [7; 7] }
-  closing = close(Setup { ..setup, rounds: 1 }, 1, [], [fussy, Plan { prices: [50; 7] }])
-  expect closing.refused[0] == Refused { min_stay: closing.travelers }
-  expect closing.refused[1] == Refused { sold_out: closing.travelers - closing.bookings.size }
+test "a refusal is counted against its hotel and its cause" {
+  (one_round, unaffordable) = (Setup { ..setup, rounds: 1 }, Plan { prices: [100_000; 7] })
+  fussy = close(one_round, 1, [], [Plan { ..cheap, min_stays: [7; 7] }, unaffordable])
+  expect fussy.refused == [Refused { min_stay: fussy.travelers }, Refused {}]
+
+  full = close(one_round, 1, [], [unaffordable, cheap])
+  expect full.refused == [Refused {}, Refused { sold_out: full.travelers - full.bookings.size }]
 }

@@ -19,14 +19,14 @@ pub data Traveler {
 // the start and the end of the game, so the guests who are worth most tend to come last.
 table Kind | shortest: Length | longest: Length | low_budget: Int | high_budget: Int | early: Int
     | late: Int {
-  day_tripper   | 1 | 1 | 70  | 160 | 65 | 15
+  day_tripper   | 1 | 1 | 80  | 240 | 65 | 15
   weekender     | 2 | 3 | 100 | 210 | 30 | 40
-  festival_goer | 4 | 6 | 130 | 260 | 5  | 45
+  festival_goer | 4 | 6 | 120 | 240 | 5  | 45
 }
 
-const travelers_per_room = 4  // over the whole game
+const travelers_per_room = 5  // over the whole game
 const size_spread_percent = 15
-const max_premium_percent = 20  // of the budget
+const max_premium_percent = 35  // of the budget
 const cancel_percent = 16
 
 pub fn for_round(setup: Setup, hotel_count: Size, round: Round) -> List<Traveler> {

@@ -316,6 +316,11 @@ test "whatever fails, an accepted plan counts, and a retry closes the round just
   })
 }
 
+// Returns where a hotel is in the report of a game between two.
+fn line_of(report: Reply, name: Str) -> Text {
+  if report.text_at("hotels.0.name") == name { "hotels.0" } else { "hotels.1" }
+}
+
 fn money_at(reply: Reply, path: Str) -> Money {
   Money.read(reply.text_at(path)) else panic("not money")
 }
@@ -347,7 +352,7 @@ test "the report's earnings can be worked out from what each round showed" with 
     }
 
     report = class.bo.get("{class.path}/report")
-    alder = if report.text_at("hotels.0.name") == "Alder" { "hotels.0" } else { "hotels.1" }
+    alder = line_of(report, "Alder")
     turned_away = "{alder}.accounts.turned_away"
     expect report.int_at("{turned_away}.size") > 0
 
@@ -376,9 +381,9 @@ test "the report shows the long bookings that an early, cheap sale kept out" wit
     }
 
     report = class.ann.get("{class.path}/report")
-    expect report.int_at("hotels.1.lost_bookings.size") == 0
+    expect report.int_at("{line_of(report, "Birch")}.lost_bookings.size") == 0
 
-    worst = "hotels.0.lost_bookings.0"
+    worst = "{line_of(report, "Alder")}.lost_bookings.0"
     expect report.text_at("{worst}.night") == "saturday"
     expect money_at(report, "{worst}.night_sold_at") == 40
     expect money_at(report, "{worst}.shortfall").units

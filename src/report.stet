@@ -85,6 +85,14 @@ pub fn of(game: Game, closings: [Closing]) -> Report {
     earnings == room_income - turned_away.sum(it => it.cost)
   }
 
+  // Each line has the name and the accounts of one hotel, from the bookings that stand.
+  claim every line in result.hotels {
+    any hotel in 0..game.hotels.size {
+      line.name == game.hotels[hotel].name
+        and line.accounts == settle(game.setup, hotel, standing(closings))
+    }
+  }
+
   bookings = standing(closings)
   accounts = List.filled_by(game.hotels.size, hotel => settle(game.setup, hotel, bookings))
   hotels = List.filled_by(accounts.size, hotel => HotelReport {

@@ -1,4 +1,6 @@
-import ./game { Hotel, Round }
+import sim
+import ./game { Hotel, Round, Seed }
+import ./plan { Plan }
 import ./week { Length, Night, Stay }
 
 fn booked(
@@ -49,4 +51,25 @@ test "a cancellation earns nothing, and makes room for an overbooked guest" {
 test "hotels are ranked by earnings, and a tie shares a rank" {
   report = report_of([booked(1, 0, 1, 100), booked(2, 0, 1, 100)])
   expect report.hotels.map(it => "{it.rank} {it.name}") == ["1 Birch", "1 Cedar", "3 Alder"]
+}
+
+test "each night, a hotel turns away no more guests than it overbooked" (seed: Seed) {
+  setup = Setup { rooms: 4, rounds: 3, compensation: 200, seed }
+  most_overbooked = [0, 1, 3]
+  var closings = List<Closing>()
+  for round in 1..=3 {
+    sealed = List.filled_by(3, hotel => {
+      overbook = Sim.below(most_overbooked[hotel] + 1)
+      some(Plan { prices: [Money.units(1 + Sim.below(20_000)); 7], overbook: [overbook; 7] })
+    })
+
+    closings.push(closing.close(setup, round, closings, sealed))
+  }
+
+  for hotel, most in most_overbooked {
+    turned_away = settle(setup, hotel, standing(closings)).turned_away
+    for day in Day.all {
+      expect turned_away.count(guest => guest.booking.arrival == day) <= most
+    }
+  }
 }
