@@ -24,3 +24,23 @@ SPEC.md is a brief, so these were decided without the owner.
 6. My final earnings are my room income minus the listed costs of overbooking, to the cent, and I
    never pay for turning a guest away while I had a room for them.
 7. A round closes once, and its results never change.
+
+## Other rules that a user would notice
+- A hotel that seals nothing keeps its last plan. Its first is 150 a night, with no minimum stay and
+  no overbooking.
+- A plan is replaced whole, so leaving out `min_stays` or `overbook` resets it.
+- Lowering the overbooking cancels no booking. It only stops further sales of that night.
+- A trainer can't play in their own game, because they know the seed. Players are never shown the
+  seed, so the trainer can use it again for another class.
+- A player can't tell whether a rival has sealed a plan, and the trainer can't read one before its
+  round closes.
+- Hotel names in a game must differ by more than case or spacing. The same seed, setup, names and
+  plans give the same game, whoever joined first.
+- `refused` counts the travelers who preferred that hotel to what they got, and could afford it. If
+  both the minimum stay and a full night stood in the way, it counts as the minimum stay.
+- Several hotels can each list the same traveler as a lost booking. A `shortfall` compares two
+  bookings alone, so their sum is not a promise of what better prices would have earned.
+- Hotels with equal earnings share a rank, and earnings can be negative.
+- Deleting a trainer's account deletes their games. Deleting a player's takes their hotel out of a
+  game that hasn't started. In one that has, the hotel goes on under the plan of its last closed
+  round.
