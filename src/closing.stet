@@ -23,12 +23,22 @@ pub data Closing {
 // Returns the bookings that are left after these rounds, oldest first.
 pub fn standing(closings: [Closing]) -> List<Booking> {
   claim every booking: Booking {
-    result.has(booking)
-      == (closings.any(closing => closing.bookings.has(booking))
-        and not (booking.cancels_in is some(last) and last <= closings.size))
+    is_canceled = booking.cancels_in is some(last) and last <= closings.size
+    made = closings.sum(closing => closing.bookings.count(it => it == booking))
+    result.count(it => it == booking) == if is_canceled { 0 } else { made }
   }
 
-  closings.flat_map(closing => closing.bookings).filter(it => it.stands_after(closings.size))
+  var left = List<Booking>()
+  for at, closed in closings {
+    invariant every booking: Booking {
+      made = closings[..at].sum(closing => closing.bookings.count(it => it == booking))
+      left.count(it => it == booking) == if booking.stands_after(closings.size) { made } else { 0 }
+    }
+
+    left += closed.bookings.filter(it => it.stands_after(closings.size))
+  }
+
+  left
 }
 
 // A hotel that sealed nothing keeps its last plan.
