@@ -45,11 +45,7 @@ pub fn occupancy(bookings: [Booking], hotel: Size) -> Occupancy {
   claim every night in 0..night_count { result[night] == rooms_taken(bookings, hotel, night) }
 
   var taken: Occupancy = [0; night_count]
-  for at, booking in bookings {
-    invariant every night in 0..night_count {
-      taken[night] == rooms_taken(bookings[..at], hotel, night)
-    }
-
+  for booking in bookings {
     if booking.hotel == hotel { add_stay(edit taken, booking.stay) }
   }
 

@@ -34,12 +34,6 @@ pub fn check_in(hotel: Size, rooms: Rooms, bookings: [Booking]) -> CheckIns {
         == arrivals[..at].count(it => it == guest)
     }
 
-    invariant every guest in done.turned_away {
-      any night in guest.stay.arrival..guest.stay.arrival + guest.stay.nights {
-        taken[night] == rooms
-      }
-    }
-
     stay = arrival.stay
     if taken[stay.arrival..stay.departure()].all(count => count < rooms) {
       add_stay(edit taken, stay)

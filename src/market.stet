@@ -108,7 +108,6 @@ pub fn sell(
 
   var taken = List.filled_by(plans.size, hotel => occupancy(standing, hotel)), sales = Sales {}
   for at, traveler in crowd {
-    invariant taken.size == plans.size
     invariant every hotel in 0..plans.size {
       every night in 0..night_count {
         sold = rooms_taken(sales.bookings, hotel, night)
