@@ -43,11 +43,6 @@ pub fn standing(closings: [Closing]) -> List<Booking> {
 
 // A hotel that sealed nothing keeps its last plan.
 fn plans_in_force(earlier: [Closing], sealed: [Plan?]) -> List<Plan> {
-  claim result.size == sealed.size
-  claim every hotel in 0..sealed.size {
-    if sealed[hotel] is some(plan) { result[hotel] == plan }
-  }
-
   List.filled_by(sealed.size, hotel => {
     sealed[hotel] else if earlier.last() is some(last) { last.plans[hotel] } else { house_plan }
   })
@@ -73,11 +68,16 @@ pub fn close(setup: Setup, round: Round, earlier: [Closing], sealed: [Plan?]) ->
   require earlier.size == round - 1
   claim result.plans.size == sealed.size
   claim every hotel in 0..sealed.size {
-    if sealed[hotel] is some(plan) { result.plans[hotel] == plan }
+    match sealed[hotel] {
+      some(plan) => result.plans[hotel] == plan
+      none if round == 1 => result.plans[hotel] == house_plan
+      none => result.plans[hotel] == earlier[round - 2].plans[hotel]
+    }
   }
 
   claim every booking in result.bookings {
-    market.is_fair_deal(booking, result.plans, crowd.for_round(setup, sealed.size, round))
+    booking.round == round
+      and market.is_fair_deal(booking, result.plans, crowd.for_round(setup, sealed.size, round))
   }
 
   claim every i in 1..result.bookings.size {

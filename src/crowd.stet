@@ -30,6 +30,18 @@ const max_premium_percent = 35  // of the budget
 const cancel_percent = 16
 
 pub fn for_round(setup: Setup, hotel_count: Size, round: Round) -> List<Traveler> {
+  claim if hotel_count > 0 { not result.is_empty() }
+
+  // Every traveler considers each hotel once.
+  claim every traveler in result {
+    is_permutation(traveler.likings.map(it => Int(it.hotel)), range_list(0, hotel_count))
+  }
+
+  // Nobody cancels before they book, or after the game.
+  claim every traveler in result {
+    if round <= setup.rounds and traveler.cancels_in is some(last) { round <= last <= setup.rounds }
+  }
+
   var rng = random.stream(setup.seed, round), crowd = List<Traveler>()
   for _ in 0..draw_size(edit rng, setup, hotel_count) {
     kind = draw_kind(edit rng, round, setup.rounds)
@@ -69,6 +81,8 @@ fn draw_budget(edit rng: Rng, kind: Kind, stay: Stay) -> Money {
 }
 
 fn draw_likings(edit rng: Rng, hotel_count: Size, budget: Money) -> List<Liking> {
+  claim is_permutation(result.map(it => Int(it.hotel)), range_list(0, hotel_count))
+
   var likings = List<Liking>()
   for hotel in 0..hotel_count {
     premium = Money.units(rng.between(0, budget.units * max_premium_percent / 100))

@@ -70,11 +70,12 @@ fn choose(
 }
 
 // The booking is for all that its traveler wanted, at the hotel's sealed prices, and on terms that
-// both of them accept.
+// both of them accept. It's canceled just when its traveler cancels.
 pub spec fn is_fair_deal(booking: Booking, plans: [Plan], crowd: [Traveler]) -> Bool {
   if booking.hotel >= plans.size or booking.traveler >= crowd.size { return false }
   (plan, traveler, stay) = (plans[booking.hotel], crowd[booking.traveler], booking.stay)
   stay == traveler.stay
+    and booking.cancels_in == traveler.cancels_in
     and booking.price == plan.prices[stay.arrival..stay.arrival + stay.nights].sum()
     and booking.price <= traveler.budget
     and every night in stay.arrival..stay.arrival + stay.nights {
@@ -90,7 +91,9 @@ pub fn sell(
   standing: [Booking],
   crowd: [Traveler],
 ) -> Sales {
-  claim every booking in result.bookings { is_fair_deal(booking, plans, crowd) }
+  claim every booking in result.bookings {
+    booking.round == round and is_fair_deal(booking, plans, crowd)
+  }
 
   // Nobody books twice.
   claim every i in 1..result.bookings.size {
