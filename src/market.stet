@@ -1,10 +1,11 @@
 // How a crowd books. Travelers shop one after another, and each takes the best offer that's still
 // there for their whole stay. Hotels are known by their positions in `plans`.
 import ./booking { Booking, Occupancy, add_stay, occupancy, rooms_taken }
-import ./crowd { Traveler }
+import ./crowd { Liking, Traveler }
 import ./game { Rooms, Round }
 import ./money { Money }
 import ./plan { Plan }
+import ./town { Town }
 import ./week { Night, Stay, night_count }
 
 // `one_room_short` means that one more room on that night was all that the stay needed.
@@ -16,15 +17,30 @@ pub data Denial { traveler: Size, hotel: Size, obstacle: Obstacle }
 pub data Sales { bookings: List<Booking> = [], denials: List<Denial> = [] }
 
 // Returns the hotels that the traveler can afford, best first.
-fn shortlist(traveler: Traveler, plans: [Plan]) -> List<Size> {
-  claim every hotel in result {
-    hotel < plans.size and plans[hotel].quote(traveler.stay) <= traveler.budget
+fn shortlist(traveler: Traveler, plans: [Plan], town: ProofOnly<Town>) -> List<Liking> {
+  proved require town.plans == plans
+  claim every it in result {
+    traveler.likings.has(it)
+      and it.hotel < plans.size
+      and town.price(it.hotel, traveler.stay) <= traveler.budget
+  }
+
+  claim every it in traveler.likings {
+    if it.hotel < plans.size and town.price(it.hotel, traveler.stay) <= traveler.budget {
+      result.has(it)
+    }
+  }
+
+  claim every i in 0..result.size {
+    every j in i..result.size {
+      town.price(result[i].hotel, traveler.stay) - result[i].premium
+        <= town.price(result[j].hotel, traveler.stay) - result[j].premium
+    }
   }
 
   traveler.likings
     .sorted_by(liking => plans[liking.hotel].quote(traveler.stay) - liking.premium)
-    .map(liking => liking.hotel)
-    .filter(hotel => plans[hotel].quote(traveler.stay) <= traveler.budget)
+    .filter(liking => plans[liking.hotel].quote(traveler.stay) <= traveler.budget)
 }
 
 fn obstacle_to(stay: Stay, plan: Plan, rooms: Rooms, taken: Occupancy) -> Obstacle? {
@@ -53,15 +69,24 @@ fn choose(
   plans: [Plan],
   taken: [Occupancy],
   edit denials: List<Denial>,
+  town: ProofOnly<Town>,
 ) -> Size? {
-  claim if result is some(hotel) {
-    hotel < plans.size
-      and hotel < taken.size
-      and plans[hotel].quote(traveler.stay) <= traveler.budget
-      and obstacle_to(traveler.stay, plans[hotel], rooms, taken[hotel]) is none
+  proved require town.rooms == rooms and town.plans == plans and taken.size == plans.size
+  proved require every hotel in 0..plans.size {
+    every night in 0..night_count { taken[hotel][night] == rooms_taken(town.held, hotel, night) }
   }
 
-  for hotel in shortlist(traveler, plans) {
+  claim match result {
+    some(hotel) => town.can_book(hotel, traveler) and town.has_none_better(hotel, traveler)
+    none => every liking in traveler.likings { not town.can_book(liking.hotel, traveler) }
+  }
+
+  best_first = shortlist(traveler, plans, town)
+  for tried, Liking { hotel, .. } in best_first {
+    invariant every i in 0..tried { not town.can_book(best_first[i].hotel, traveler) }
+
+    prove town.has_none_better(hotel, traveler)
+
     obstacle = obstacle_to(traveler.stay, plans[hotel], rooms, taken[hotel]) else return hotel
     denials.push(Denial { traveler: at, hotel, obstacle })
   }
@@ -109,6 +134,22 @@ pub fn sell(
     }
   }
 
+  spec town = Town { rooms, plans, held: standing }
+
+  // Whoever books gets the best deal that's left when their turn comes.
+  claim every booking in result.bookings {
+    then = town.at_turn(result.bookings, booking.traveler)
+    traveler = crowd[booking.traveler]
+    then.can_book(booking.hotel, traveler) and then.has_none_better(booking.hotel, traveler)
+  }
+
+  // Whoever could book, does.
+  claim every at, traveler in crowd {
+    then = town.at_turn(result.bookings, at)
+    result.bookings.any(it => it.traveler == at)
+      or every liking in traveler.likings { not then.can_book(liking.hotel, traveler) }
+  }
+
   var taken = List.filled_by(plans.size, hotel => occupancy(standing, hotel)), sales = Sales {}
   for at, traveler in crowd {
     invariant every hotel in 0..plans.size {
@@ -119,11 +160,35 @@ pub fn sell(
       }
     }
 
-    hotel = choose(traveler, at, rooms, plans, taken, edit sales.denials) else continue
+    invariant every booking in sales.bookings { booking.traveler < at }
+    invariant every booking in sales.bookings {
+      then = town.at_turn(sales.bookings, booking.traveler)
+      then.can_book(booking.hotel, crowd[booking.traveler])
+        and then.has_none_better(booking.hotel, crowd[booking.traveler])
+    }
+
+    invariant every i in 0..at {
+      then = town.at_turn(sales.bookings, i)
+      sales.bookings.any(it => it.traveler == i)
+        or every liking in crowd[i].likings { not then.can_book(liking.hotel, crowd[i]) }
+    }
+
+    spec before = sales.bookings
+    prove before.filter(it => it.traveler < at) == before
+    hotel = choose(
+      traveler,
+      at,
+      rooms,
+      plans,
+      taken,
+      edit sales.denials,
+      proof_only(town.at_turn(before, at)),
+    ) else continue
     Traveler { stay, cancels_in, .. } = traveler
     price = plans[hotel].quote(stay)
     sales.bookings.push(Booking { round, traveler: at, hotel, stay, price, cancels_in })
     add_stay(edit taken[hotel], stay)
+    prove every i in 0..=at { town.at_turn(sales.bookings, i) == town.at_turn(before, i) }
   }
 
   sales

@@ -1,0 +1,52 @@
+// The town as one traveler finds it. This is how claims say what a traveler could have booked, and
+// what they'd prefer. None of it runs, and it shares no code with the market that it judges.
+import ./booking { Booking, rooms_taken }
+import ./crowd { Liking, Traveler }
+import ./money { Money }
+import ./plan { Plan }
+import ./week { Stay }
+
+// `held` has the bookings that take up rooms.
+pub spec data Town { rooms: Int, plans: [Plan], held: [Booking] }
+
+// The town when the traveler at this position in the crowd shops. `sold` has the round's bookings.
+pub spec fn Town.at_turn(self, sold: [Booking], traveler: Int) -> Town {
+  Town { ..self, held: @held + sold.filter(it => it.traveler < traveler) }
+}
+
+// This is negative if the hotel has lowered its overbooking below what it has sold.
+pub spec fn Town.rooms_left(self, hotel: Int, night: Int) -> Int {
+  @rooms + @plans[hotel].overbook[night] - rooms_taken(@held, hotel, night)
+}
+
+pub spec fn Town.price(self, hotel: Int, stay: Stay) -> Money {
+  @plans[hotel].prices[stay.arrival..stay.arrival + stay.nights].sum()
+}
+
+// The traveler can afford the hotel, and meets its minimum stays.
+pub spec fn Town.suits(self, hotel: Int, traveler: Traveler) -> Bool {
+  stay = traveler.stay
+  0 <= hotel < @plans.size
+    and @price(hotel, stay) <= traveler.budget
+    and every night in stay.arrival..stay.arrival + stay.nights {
+      stay.nights >= @plans[hotel].min_stays[night]
+    }
+}
+
+pub spec fn Town.can_book(self, hotel: Int, traveler: Traveler) -> Bool {
+  stay = traveler.stay
+  @suits(hotel, traveler)
+    and every night in stay.arrival..stay.arrival + stay.nights { @rooms_left(hotel, night) > 0 }
+}
+
+// No hotel that the traveler can book is a better deal than this one, given what they like.
+pub spec fn Town.has_none_better(self, hotel: Int, traveler: Traveler) -> Bool {
+  0 <= hotel < @plans.size and any liking in traveler.likings {
+    liking.hotel == hotel and every other in traveler.likings {
+      if @can_book(other.hotel, traveler) {
+        @price(hotel, traveler.stay) - liking.premium
+          <= @price(other.hotel, traveler.stay) - other.premium
+      }
+    }
+  }
+}
