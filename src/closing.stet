@@ -11,6 +11,11 @@ import ./week { night_count }
 // How many travelers would have booked a hotel, but for each of these.
 pub data Refused { sold_out: Size = 0, min_stay: Size = 0 }
 
+pub spec fn Refused.counts(self, hotel: Int, denials: [Denial]) -> Bool {
+  @min_stay == denials.count(it => it.hotel == hotel and it.obstacle is :min_stay)
+    and @sold_out == denials.count(it => it.hotel == hotel and it.obstacle is not :min_stay)
+}
+
 // All that happened in one round. `plans` and `refused` have an item for each hotel.
 pub data Closing {
   plans: List<Plan>,
@@ -49,8 +54,13 @@ fn plans_in_force(earlier: [Closing], sealed: [Plan?]) -> List<Plan> {
 }
 
 fn count_refused(hotel_count: Size, denials: [Denial]) -> List<Refused> {
+  claim result.size == hotel_count
+  claim every hotel, refused in result { refused.counts(hotel, denials) }
+
   var counts = List.filled(hotel_count, Refused {})
-  for denial in denials {
+  for at, denial in denials {
+    invariant every hotel, refused in counts { refused.counts(hotel, denials[..at]) }
+
     edit refused = counts[denial.hotel]
     match denial.obstacle {
       :min_stay => refused.min_stay += 1
@@ -90,6 +100,15 @@ pub fn close(setup: Setup, round: Round, earlier: [Closing], sealed: [Plan?]) ->
       limit = setup.rooms + result.plans[hotel].overbook[night]
       sold == 0 or rooms_taken(standing(earlier), hotel, night) + sold <= limit
     }
+  }
+
+  // So all that `market.sell` claims holds of a closing, in the town that earlier rounds left.
+  spec shoppers = crowd.for_round(setup, sealed.size, round)
+  claim result.travelers == shoppers.size
+  claim result.refused.size == sealed.size
+  claim if market.sell(round, setup.rooms, result.plans, standing(earlier), shoppers) returns made {
+    result.bookings == made.bookings
+      and every hotel, refused in result.refused { refused.counts(hotel, made.denials) }
   }
 
   plans = plans_in_force(earlier, sealed)

@@ -20,21 +20,16 @@ pub data Sales { bookings: List<Booking> = [], denials: List<Denial> = [] }
 fn shortlist(traveler: Traveler, plans: [Plan], town: ProofOnly<Town>) -> List<Liking> {
   proved require town.plans == plans
   claim every it in result {
-    traveler.likings.has(it)
-      and it.hotel < plans.size
-      and town.price(it.hotel, traveler.stay) <= traveler.budget
+    traveler.likings.has(it) and town.is_affordable(it.hotel, traveler)
   }
 
   claim every it in traveler.likings {
-    if it.hotel < plans.size and town.price(it.hotel, traveler.stay) <= traveler.budget {
-      result.has(it)
-    }
+    if town.is_affordable(it.hotel, traveler) { result.has(it) }
   }
 
   claim every i in 0..result.size {
     every j in i..result.size {
-      town.price(result[i].hotel, traveler.stay) - result[i].premium
-        <= town.price(result[j].hotel, traveler.stay) - result[j].premium
+      town.cost(result[i], traveler.stay) <= town.cost(result[j], traveler.stay)
     }
   }
 
@@ -48,6 +43,17 @@ fn obstacle_to(stay: Stay, plan: Plan, rooms: Rooms, taken: Occupancy) -> Obstac
     stay.nights >= plan.min_stays[night] and taken[night] < rooms + plan.overbook[night]
   }
 
+  claim (result is some(:min_stay)) == not plan.is_long_enough(stay)
+  claim every full_night: Night {
+    (result == some(:one_room_short(full_night)))
+      == (plan.is_long_enough(stay)
+        and stay.covers(full_night)
+        and taken[full_night] == rooms + plan.overbook[full_night]
+        and every night in stay.arrival..stay.arrival + stay.nights {
+          night == full_night or taken[night] < rooms + plan.overbook[night]
+        })
+  }
+
   if not plan.is_long_enough(stay) { return :min_stay }
 
   var found: Obstacle? = none
@@ -59,6 +65,28 @@ fn obstacle_to(stay: Stay, plan: Plan, rooms: Rooms, taken: Occupancy) -> Obstac
   }
 
   found
+}
+
+// The traveler could afford the hotel and had no better deal, and this is what stood in the way.
+pub spec fn is_real_denial(denial: Denial, town: Town, traveler: Traveler) -> Bool {
+  hotel = denial.hotel
+  town.is_affordable(hotel, traveler)
+    and town.has_none_better(hotel, traveler)
+    and not town.can_book(hotel, traveler)
+    and (denial.obstacle is :min_stay) == not town.suits(hotel, traveler)
+    and every night in 0..night_count {
+      (denial.obstacle is :one_room_short(full) and full == night)
+        == town.is_one_room_short(hotel, traveler, night)
+    }
+}
+
+// Each hotel that the traveler missed out on has a denial.
+pub spec fn has_each_denial(denials: [Denial], town: Town, at: Int, traveler: Traveler) -> Bool {
+  every liking in traveler.likings {
+    if town.is_missed(liking, traveler) {
+      any it in denials { it.traveler == at and it.hotel == liking.hotel }
+    }
+  }
 }
 
 // Returns the best hotel that can take the traveler, and records each better one that couldn't.
@@ -81,9 +109,26 @@ fn choose(
     none => every liking in traveler.likings { not town.can_book(liking.hotel, traveler) }
   }
 
+  claim (old denials).is_prefix_of(denials)
+  claim every i in (old denials).size..denials.size {
+    denials[i].traveler == at and is_real_denial(denials[i], town, traveler)
+  }
+
+  claim has_each_denial(denials, town, at, traveler)
+
   best_first = shortlist(traveler, plans, town)
   for tried, Liking { hotel, .. } in best_first {
     invariant every i in 0..tried { not town.can_book(best_first[i].hotel, traveler) }
+
+    invariant (old denials).is_prefix_of(denials) and denials.size == (old denials).size + tried
+    invariant every i in 0..tried {
+      denials[(old denials).size + i].traveler == at
+        and denials[(old denials).size + i].hotel == best_first[i].hotel
+    }
+
+    invariant every i in (old denials).size..denials.size {
+      denials[i].traveler == at and is_real_denial(denials[i], town, traveler)
+    }
 
     prove town.has_none_better(hotel, traveler)
 
@@ -150,6 +195,19 @@ pub fn sell(
       or every liking in traveler.likings { not then.can_book(liking.hotel, traveler) }
   }
 
+  claim every denial in result.denials {
+    denial.traveler < crowd.size
+      and is_real_denial(
+        denial,
+        town.at_turn(result.bookings, denial.traveler),
+        crowd[denial.traveler],
+      )
+  }
+
+  claim every at, traveler in crowd {
+    has_each_denial(result.denials, town.at_turn(result.bookings, at), at, traveler)
+  }
+
   var taken = List.filled_by(plans.size, hotel => occupancy(standing, hotel)), sales = Sales {}
   for at, traveler in crowd {
     invariant every hotel in 0..plans.size {
@@ -171,6 +229,19 @@ pub fn sell(
       then = town.at_turn(sales.bookings, i)
       sales.bookings.any(it => it.traveler == i)
         or every liking in crowd[i].likings { not then.can_book(liking.hotel, crowd[i]) }
+    }
+
+    invariant every denial in sales.denials {
+      denial.traveler < at
+        and is_real_denial(
+          denial,
+          town.at_turn(sales.bookings, denial.traveler),
+          crowd[denial.traveler],
+        )
+    }
+
+    invariant every i in 0..at {
+      has_each_denial(sales.denials, town.at_turn(sales.bookings, i), i, crowd[i])
     }
 
     spec before = sales.bookings

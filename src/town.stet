@@ -23,14 +23,21 @@ pub spec fn Town.price(self, hotel: Int, stay: Stay) -> Money {
   @plans[hotel].prices[stay.arrival..stay.arrival + stay.nights].sum()
 }
 
+// What a traveler compares: the price of the stay, minus the extra that they'd pay for that hotel.
+pub spec fn Town.cost(self, liking: Liking, stay: Stay) -> Money {
+  @price(liking.hotel, stay) - liking.premium
+}
+
+pub spec fn Town.is_affordable(self, hotel: Int, traveler: Traveler) -> Bool {
+  0 <= hotel < @plans.size and @price(hotel, traveler.stay) <= traveler.budget
+}
+
 // The traveler can afford the hotel, and meets its minimum stays.
 pub spec fn Town.suits(self, hotel: Int, traveler: Traveler) -> Bool {
   stay = traveler.stay
-  0 <= hotel < @plans.size
-    and @price(hotel, stay) <= traveler.budget
-    and every night in stay.arrival..stay.arrival + stay.nights {
-      stay.nights >= @plans[hotel].min_stays[night]
-    }
+  @is_affordable(hotel, traveler) and every night in stay.arrival..stay.arrival + stay.nights {
+    stay.nights >= @plans[hotel].min_stays[night]
+  }
 }
 
 pub spec fn Town.can_book(self, hotel: Int, traveler: Traveler) -> Bool {
@@ -39,14 +46,33 @@ pub spec fn Town.can_book(self, hotel: Int, traveler: Traveler) -> Bool {
     and every night in stay.arrival..stay.arrival + stay.nights { @rooms_left(hotel, night) > 0 }
 }
 
+// One more room on this night is all that the traveler needs to book the hotel.
+pub spec fn Town.is_one_room_short(self, hotel: Int, traveler: Traveler, full_night: Int) -> Bool {
+  stay = traveler.stay
+  @suits(hotel, traveler)
+    and stay.arrival <= full_night < stay.arrival + stay.nights
+    and @rooms_left(hotel, full_night) == 0
+    and every night in stay.arrival..stay.arrival + stay.nights {
+      night == full_night or @rooms_left(hotel, night) > 0
+    }
+}
+
 // No hotel that the traveler can book is a better deal than this one, given what they like.
 pub spec fn Town.has_none_better(self, hotel: Int, traveler: Traveler) -> Bool {
   0 <= hotel < @plans.size and any liking in traveler.likings {
     liking.hotel == hotel and every other in traveler.likings {
       if @can_book(other.hotel, traveler) {
-        @price(hotel, traveler.stay) - liking.premium
-          <= @price(other.hotel, traveler.stay) - other.premium
+        @cost(liking, traveler.stay) <= @cost(other, traveler.stay)
       }
+    }
+  }
+}
+
+// The traveler can afford this hotel, and it's a better deal than any that they can book.
+pub spec fn Town.is_missed(self, liking: Liking, traveler: Traveler) -> Bool {
+  @is_affordable(liking.hotel, traveler) and every other in traveler.likings {
+    if @can_book(other.hotel, traveler) {
+      @cost(liking, traveler.stay) < @cost(other, traveler.stay)
     }
   }
 }
