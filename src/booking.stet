@@ -23,11 +23,13 @@ pub fn Booking.stands_after(self, round: Int) -> Bool {
   if @cancels_in is some(last) { last > round } else { true }
 }
 
+pub spec fn Booking.holds(self, hotel: Int, night: Int) -> Bool {
+  @hotel == hotel and @stay.arrival <= night < @stay.arrival + @stay.nights
+}
+
 // How many of a hotel's rooms these bookings take on one night.
 pub spec fn rooms_taken(bookings: [Booking], hotel: Int, night: Int) -> Int {
-  bookings.count(
-    it => it.hotel == hotel and it.stay.arrival <= night < it.stay.arrival + it.stay.nights
-  )
+  bookings.count(it => it.holds(hotel, night))
 }
 
 // A count of one hotel's rooms for each night.
