@@ -1,11 +1,12 @@
 // What happens when a round closes: the plans are opened, the crowd books, and then the guests who
 // are due to cancel do so.
 import ./booking { Booking, rooms_taken }
-import ./crowd
+import ./crowd { Traveler }
 import ./game { Round, Setup }
-import ./lost { Loss }
+import ./lost { Loss, NearMiss }
 import ./market { Denial }
 import ./plan { Plan, house_plan }
+import ./town { Town }
 import ./week { night_count }
 
 // How many travelers would have booked a hotel, but for each of these.
@@ -71,6 +72,34 @@ fn count_refused(hotel_count: Size, denials: [Denial]) -> List<Refused> {
   counts
 }
 
+// When the traveler shopped, they had no better deal than this hotel, it was one room short on that
+// night, and the booking that's blamed had one of those rooms.
+pub spec fn was_kept_out(loss: Loss, town: Town, sold: [Booking], shoppers: [Traveler]) -> Bool {
+  Booking { traveler, hotel, .. } = loss.wanted
+  then = town.at_turn(sold, traveler)
+  traveler < shoppers.size
+    and then.has_none_better(hotel, shoppers[traveler])
+    and then.is_one_room_short(hotel, shoppers[traveler], loss.night)
+    and then.held.has(loss.sold)
+    and loss.sold.holds(hotel, loss.night)
+}
+
+// With one more room on that night, the hotel would have been the traveler's best deal outright.
+pub spec fn was_a_room_away(
+  miss: NearMiss,
+  town: Town,
+  sold: [Booking],
+  shoppers: [Traveler],
+) -> Bool {
+  Booking { traveler, hotel, .. } = miss.wanted
+  then = town.at_turn(sold, traveler)
+  traveler < shoppers.size
+    and then.is_one_room_short(hotel, shoppers[traveler], miss.night)
+    and any liking in shoppers[traveler].likings {
+      liking.hotel == hotel and then.is_missed(liking, shoppers[traveler])
+    }
+}
+
 // Closes the round after `earlier`. `sealed` has each hotel's plan, if it sealed one. Nothing else
 // goes in, so neither the clock nor the order of sealing can affect what comes out.
 pub fn close(setup: Setup, round: Round, earlier: [Closing], sealed: [Plan?]) -> Closing
@@ -111,6 +140,26 @@ pub fn close(setup: Setup, round: Round, earlier: [Closing], sealed: [Plan?]) ->
       and every hotel, refused in result.refused { refused.counts(hotel, made.denials) }
   }
 
+  // Each loss is real, and is listed once.
+  spec town = Town { rooms: setup.rooms, plans: result.plans, held: standing(earlier) }
+  claim every loss in result.lost {
+    lost.is_long_sale(loss.wanted, round, result.plans, shoppers)
+      and was_kept_out(loss, town, result.bookings, shoppers)
+  }
+
+  claim every miss: NearMiss { result.lost.count(it => it.miss() == miss) <= 1 }
+
+  // The right bookings are blamed, and no loss is left out.
+  spec all_held = standing(earlier) + result.bookings
+  spec blamed_before = earlier.flat_map(closing => closing.lost)
+  claim lost.blames_rightly(result.lost, all_held, blamed_before)
+  claim every miss: NearMiss {
+    if lost.is_long_sale(miss.wanted, round, result.plans, shoppers)
+        and was_a_room_away(miss, town, result.bookings, shoppers) {
+      miss.is_accounted_for(result.lost, all_held, blamed_before)
+    }
+  }
+
   plans = plans_in_force(earlier, sealed)
   travelers = crowd.for_round(setup, sealed.size, round)
   held = standing(earlier)
@@ -118,5 +167,25 @@ pub fn close(setup: Setup, round: Round, earlier: [Closing], sealed: [Plan?]) ->
   refused = count_refused(plans.size, sales.denials)
   lost_before = earlier.flat_map(closing => closing.lost)
   losses = lost.find(round, plans, travelers, sales.denials, held + sales.bookings, lost_before)
+
+  spec opening = Town { rooms: setup.rooms, plans, held: standing(earlier) }
+  prove every loss in losses { was_kept_out(loss, opening, sales.bookings, travelers) } by {
+    at = loss.wanted.traveler
+    prove market.is_real_denial(
+      loss.miss().denial(),
+      opening.at_turn(sales.bookings, at),
+      travelers[at],
+    )
+    opening.never_frees_a_room(
+      sales.bookings, at, loss.sold.traveler, loss.wanted.hotel, loss.night,
+    )
+  }
+
+  prove every one: Denial { sales.denials.count(it => it == one) <= 1 } by {
+    prove sales.denials.count(it => it == one)
+      <= market.tries(sales.denials, one.traveler, one.hotel)
+    cases one.traveler < travelers.size
+  }
+
   Closing { plans, travelers: travelers.size, bookings: sales.bookings, refused, lost: losses }
 }

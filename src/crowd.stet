@@ -29,13 +29,15 @@ const size_spread_percent = 15
 const max_premium_percent = 35  // of the budget
 const cancel_percent = 16
 
+pub spec fn has_each_hotel_once(likings: [Liking], hotel_count: Int) -> Bool {
+  every hotel: Size {
+    likings.count(it => it.hotel == hotel) == Int(hotel < hotel_count)
+  }
+}
+
 pub fn for_round(setup: Setup, hotel_count: Size, round: Round) -> List<Traveler> {
   claim if hotel_count > 0 { not result.is_empty() }
-
-  // Every traveler considers each hotel once.
-  claim every traveler in result {
-    is_permutation(traveler.likings.map(it => Int(it.hotel)), range_list(0, hotel_count))
-  }
+  claim every traveler in result { has_each_hotel_once(traveler.likings, hotel_count) }
 
   // Nobody cancels before they book, or after the game.
   claim every traveler in result {
@@ -81,10 +83,12 @@ fn draw_budget(edit rng: Rng, kind: Kind, stay: Stay) -> Money {
 }
 
 fn draw_likings(edit rng: Rng, hotel_count: Size, budget: Money) -> List<Liking> {
-  claim is_permutation(result.map(it => Int(it.hotel)), range_list(0, hotel_count))
+  claim has_each_hotel_once(result, hotel_count)
 
   var likings = List<Liking>()
   for hotel in 0..hotel_count {
+    invariant has_each_hotel_once(likings, hotel)
+
     premium = Money.units(rng.between(0, budget.units * max_premium_percent / 100))
     likings.push(Liking { hotel, premium })
   }

@@ -27,6 +27,10 @@ fn shortlist(traveler: Traveler, plans: [Plan], town: ProofOnly<Town>) -> List<L
     if town.is_affordable(it.hotel, traveler) { result.has(it) }
   }
 
+  claim every hotel: Size {
+    result.count(it => it.hotel == hotel) <= traveler.likings.count(it => it.hotel == hotel)
+  }
+
   claim every i in 0..result.size {
     every j in i..result.size {
       town.cost(result[i], traveler.stay) <= town.cost(result[j], traveler.stay)
@@ -89,6 +93,10 @@ pub spec fn has_each_denial(denials: [Denial], town: Town, at: Int, traveler: Tr
   }
 }
 
+pub spec fn tries(denials: [Denial], traveler: Int, hotel: Int) -> Int {
+  denials.count(it => it.traveler == traveler and it.hotel == hotel)
+}
+
 // Returns the best hotel that can take the traveler, and records each better one that couldn't.
 fn choose(
   traveler: Traveler,
@@ -116,6 +124,14 @@ fn choose(
 
   claim has_each_denial(denials, town, at, traveler)
 
+  claim every i: Size {
+    every h: Size {
+      tries(denials, i, h)
+        <= tries(old denials, i, h)
+          + if i == at { traveler.likings.count(it => it.hotel == h) } else { 0 }
+    }
+  }
+
   best_first = shortlist(traveler, plans, town)
   for tried, Liking { hotel, .. } in best_first {
     invariant every i in 0..tried { not town.can_book(best_first[i].hotel, traveler) }
@@ -128,6 +144,14 @@ fn choose(
 
     invariant every i in (old denials).size..denials.size {
       denials[i].traveler == at and is_real_denial(denials[i], town, traveler)
+    }
+
+    invariant every i: Size {
+      every h: Size {
+        tries(denials, i, h)
+          == tries(old denials, i, h)
+            + if i == at { best_first[..tried].count(it => it.hotel == h) } else { 0 }
+      }
     }
 
     prove town.has_none_better(hotel, traveler)
@@ -208,6 +232,13 @@ pub fn sell(
     has_each_denial(result.denials, town.at_turn(result.bookings, at), at, traveler)
   }
 
+  // A traveler tries each hotel that they consider at most once.
+  claim every at, traveler in crowd {
+    every hotel: Size {
+      tries(result.denials, at, hotel) <= traveler.likings.count(it => it.hotel == hotel)
+    }
+  }
+
   var taken = List.filled_by(plans.size, hotel => occupancy(standing, hotel)), sales = Sales {}
   for at, traveler in crowd {
     invariant every hotel in 0..plans.size {
@@ -242,6 +273,13 @@ pub fn sell(
 
     invariant every i in 0..at {
       has_each_denial(sales.denials, town.at_turn(sales.bookings, i), i, crowd[i])
+    }
+
+    invariant every i, each in crowd {
+      every h: Size {
+        tries(sales.denials, i, h)
+          <= if i < at { each.likings.count(it => it.hotel == h) } else { 0 }
+      }
     }
 
     spec before = sales.bookings

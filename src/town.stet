@@ -4,7 +4,7 @@ import ./booking { Booking, rooms_taken }
 import ./crowd { Liking, Traveler }
 import ./money { Money }
 import ./plan { Plan }
-import ./week { Stay }
+import ./week { Stay, night_count }
 
 // `held` has the bookings that take up rooms.
 pub spec data Town { rooms: Int, plans: [Plan], held: [Booking] }
@@ -74,5 +74,20 @@ pub spec fn Town.is_missed(self, liking: Liking, traveler: Traveler) -> Bool {
     if @can_book(other.hotel, traveler) {
       @cost(liking, traveler.stay) < @cost(other, traveler.stay)
     }
+  }
+}
+
+// No room comes free while a crowd shops.
+pub proof fn Town.never_frees_a_room(
+  self,
+  sold: [Booking],
+  first: Int,
+  later: Int,
+  hotel: Int,
+  night: Int,
+) {
+  require 0 <= hotel < @plans.size, 0 <= night < night_count
+  claim if first <= later {
+    @at_turn(sold, later).rooms_left(hotel, night) <= @at_turn(sold, first).rooms_left(hotel, night)
   }
 }
