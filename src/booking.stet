@@ -23,6 +23,16 @@ pub fn Booking.stands_after(self, round: Int) -> Bool {
   if @cancels_in is some(last) { last > round } else { true }
 }
 
+pub spec fn booked_before(a: Booking, b: Booking) -> Bool {
+  a.round < b.round or (a.round == b.round and a.traveler < b.traveler)
+}
+
+pub spec fn is_in_booking_order(bookings: [Booking]) -> Bool {
+  every i in 0..bookings.size {
+    every j in i + 1..bookings.size { booked_before(bookings[i], bookings[j]) }
+  }
+}
+
 pub spec fn Booking.holds(self, hotel: Int, night: Int) -> Bool {
   @hotel == hotel and @stay.arrival <= night < @stay.arrival + @stay.nights
 }

@@ -1,6 +1,6 @@
 // What happens when a round closes: the plans are opened, the crowd books, and then the guests who
 // are due to cancel do so.
-import ./booking { Booking, rooms_taken }
+import ./booking { Booking, is_in_booking_order, rooms_taken }
 import ./crowd { Traveler }
 import ./game { Round, Setup }
 import ./lost { Loss, NearMiss }
@@ -26,6 +26,10 @@ pub data Closing {
   lost: List<Loss> = [],
 }
 
+pub spec fn Closing.is_of_round(self, round: Int) -> Bool {
+  is_in_booking_order(@bookings) and every booking in @bookings { booking.round == round }
+}
+
 // Returns the bookings that are left after these rounds, oldest first.
 pub fn standing(closings: [Closing]) -> List<Booking> {
   claim every booking: Booking {
@@ -34,8 +38,15 @@ pub fn standing(closings: [Closing]) -> List<Booking> {
     result.count(it => it == booking) == if is_canceled { 0 } else { made }
   }
 
+  spec are_in_order = every at, closed in closings { closed.is_of_round(at + 1) }
+  claim if are_in_order { is_in_booking_order(result) }
+
   var left = List<Booking>()
   for at, closed in closings {
+    invariant if are_in_order {
+      is_in_booking_order(left) and every it in left { it.round <= at }
+    }
+
     invariant every booking: Booking {
       made = closings[..at].sum(closing => closing.bookings.count(it => it == booking))
       left.count(it => it == booking) == if booking.stands_after(closings.size) { made } else { 0 }
@@ -114,9 +125,9 @@ pub fn close(setup: Setup, round: Round, earlier: [Closing], sealed: [Plan?]) ->
     }
   }
 
+  claim result.is_of_round(round)
   claim every booking in result.bookings {
-    booking.round == round
-      and market.is_fair_deal(booking, result.plans, crowd.for_round(setup, sealed.size, round))
+    market.is_fair_deal(booking, result.plans, crowd.for_round(setup, sealed.size, round))
   }
 
   claim every i in 1..result.bookings.size {

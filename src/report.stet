@@ -1,12 +1,12 @@
 // The final report, which shows every hotel's results to everyone in the game.
 import json { Json }
-import ./booking { Booking, Occupancy, occupancy }
+import ./booking { Booking, Occupancy, occupancy, rooms_taken }
 import ./closing { Closing, Refused, standing }
 import ./festival
 import ./game { Game, Setup }
 import ./money { Money, Rate }
 import ./results { BookingView, booking_view }
-import ./week { Day }
+import ./week { Day, night_count }
 
 // The guest pays nothing, and the hotel pays them `cost`.
 data TurnedAway { booking: BookingView, cost: Money }
@@ -43,11 +43,22 @@ pub data Report is Json { hotels: List<HotelReport> }
 fn settle(setup: Setup, hotel: Size, bookings: [Booking]) -> Accounts {
   claim result.earnings == result.room_income - result.turned_away.sum(it => it.cost)
   claim result.overbooking_cost == result.turned_away.sum(it => it.cost)
-  claim result.room_income
-    == festival.check_in(hotel, setup.rooms, bookings).stayed.sum(it => it.price)
-  claim result.turned_away.size == festival.check_in(hotel, setup.rooms, bookings).turned_away.size
   claim every guest in result.turned_away {
     guest.cost == setup.compensation * guest.booking.nights
+  }
+
+  spec checked = festival.check_in(hotel, setup.rooms, bookings)
+  claim result.room_income == checked.stayed.sum(it => it.price)
+  claim result.guests_stayed == checked.stayed.size
+  claim every night in 0..night_count {
+    result.rooms_filled[night] == rooms_taken(checked.stayed, hotel, night)
+  }
+
+  // The guests who are listed are those who found no room, and each is paid for their own nights.
+  claim result.turned_away.size == checked.turned_away.size
+  claim every at, guest in checked.turned_away {
+    result.turned_away[at].booking == booking_view(guest)
+      and result.turned_away[at].cost == setup.compensation * guest.stay.nights
   }
 
   guests = festival.check_in(hotel, setup.rooms, bookings)

@@ -12,6 +12,10 @@ pub data BookingView is Json { guest: Text, arrival: Day, nights: Length, price:
 
 // A guest is known by their round and their place in its crowd, as in "2-17".
 pub fn booking_view(booking: Booking) -> BookingView {
+  claim result.guest == "{booking.round}-{booking.traveler + 1}"
+  claim Int(result.arrival) == booking.stay.arrival and result.nights == booking.stay.nights
+  claim result.price == booking.price
+
   Booking { round, traveler, stay, price, .. } = booking
   BookingView {
     guest: "{round}-{traveler + 1}",
