@@ -4,6 +4,7 @@ import ./booking { Booking, Occupancy, occupancy, rooms_taken }
 import ./closing { Closing, Refused, standing }
 import ./festival
 import ./game { Game, Setup }
+import ./lost { Loss }
 import ./money { Money, Rate }
 import ./results { BookingView, booking_view }
 import ./week { Day, night_count }
@@ -78,35 +79,56 @@ fn settle(setup: Setup, hotel: Size, bookings: [Booking]) -> Accounts {
   }
 }
 
-fn lost_bookings(hotel: Size, closings: [Closing]) -> List<LostBooking> {
-  losses = closings.flat_map(closing => closing.lost.filter(loss => loss.sold.hotel == hotel))
-  losses.sorted_by(loss => -loss.shortfall().units).map(loss => LostBooking {
+// The night's price is the one that was in force when the cheap booking was made.
+fn lost_booking(loss: Loss, closings: [Closing]) -> LostBooking {
+  claim result.wanted == booking_view(loss.wanted) and result.sold == booking_view(loss.sold)
+  claim Int(result.night) == loss.night
+  claim result.night_sold_at
+    == closings[loss.sold.round - 1].plans[loss.sold.hotel].prices[loss.night]
+  claim result.shortfall == loss.wanted.price - loss.sold.price
+
+  LostBooking {
     wanted: booking_view(loss.wanted),
     night: Day.all[loss.night],
-    night_sold_at: closings[loss.sold.round - 1].plans[hotel].prices[loss.night],
+    night_sold_at: closings[loss.sold.round - 1].plans[loss.sold.hotel].prices[loss.night],
     sold: booking_view(loss.sold),
     shortfall: loss.shortfall(),
-  })
+  }
 }
 
-pub fn of(game: Game, closings: [Closing]) -> Report {
-  claim result.hotels.size == game.hotels.size
-  claim every hotel in result.hotels {
-    Accounts { earnings, room_income, turned_away, .. } = hotel.accounts
-    earnings == room_income - turned_away.sum(it => it.cost)
+// Returns a hotel's losses from every round, the largest shortfall first.
+fn losses_of(hotel: Size, closings: [Closing]) -> List<Loss> {
+  claim is_permutation(
+    result,
+    closings.flat_map(closing => closing.lost.filter(it => it.wanted.hotel == hotel)),
+  )
+  claim result.sorted((a, b) => a.wanted.price - a.sold.price > b.wanted.price - b.sold.price)
+
+  closings
+    .flat_map(closing => closing.lost.filter(it => it.wanted.hotel == hotel))
+    .sorted_by(loss => -loss.shortfall().units)
+}
+
+// Returns a line for each hotel, in the game's order.
+fn lines(game: Game, closings: [Closing]) -> List<HotelReport> {
+  claim result.size == game.hotels.size
+  claim every hotel, line in result {
+    line.name == game.hotels[hotel].name
+      and line.accounts == settle(game.setup, hotel, standing(closings))
+      and line.rank == 1 + result.count(other => other.accounts.earnings > line.accounts.earnings)
+      and line.refused.sold_out == closings.sum(closing => closing.refused[hotel].sold_out)
+      and line.refused.min_stay == closings.sum(closing => closing.refused[hotel].min_stay)
   }
 
-  // Each line has the name and the accounts of one hotel, from the bookings that stand.
-  claim every line in result.hotels {
-    any hotel in 0..game.hotels.size {
-      line.name == game.hotels[hotel].name
-        and line.accounts == settle(game.setup, hotel, standing(closings))
-    }
+  claim every hotel, line in result {
+    losses = losses_of(hotel, closings)
+    line.lost_bookings.size == losses.size
+      and every at, loss in losses { line.lost_bookings[at] == lost_booking(loss, closings) }
   }
 
   bookings = standing(closings)
   accounts = List.filled_by(game.hotels.size, hotel => settle(game.setup, hotel, bookings))
-  hotels = List.filled_by(accounts.size, hotel => HotelReport {
+  List.filled_by(accounts.size, hotel => HotelReport {
     rank: 1 + accounts.count(other => other.earnings > accounts[hotel].earnings),
     name: game.hotels[hotel].name,
     accounts: accounts[hotel],
@@ -114,8 +136,20 @@ pub fn of(game: Game, closings: [Closing]) -> Report {
       sold_out: closings.sum(closing => closing.refused[hotel].sold_out),
       min_stay: closings.sum(closing => closing.refused[hotel].min_stay),
     },
-    lost_bookings: lost_bookings(hotel, closings),
+    lost_bookings: losses_of(hotel, closings).map(loss => lost_booking(loss, closings)),
   })
+}
 
-  Report { hotels: hotels.sorted_by(it => it.rank) }
+pub fn of(game: Game, closings: [Closing]) -> Report {
+  // Each hotel has exactly one line, and the best comes first.
+  claim result.hotels.size == game.hotels.size
+  claim is_permutation(result.hotels, lines(game, closings))
+  claim result.hotels.sorted((a, b) => a.rank < b.rank)
+
+  claim every hotel in result.hotels {
+    Accounts { earnings, room_income, turned_away, .. } = hotel.accounts
+    earnings == room_income - turned_away.sum(it => it.cost)
+  }
+
+  Report { hotels: lines(game, closings).sorted_by(it => it.rank) }
 }
