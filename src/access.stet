@@ -84,7 +84,8 @@ pub fn has_sealed(state: State, viewer: Viewer, at: Size) -> Bool? {
 
 // Opens every hotel's plan, for the trainer's closing of the round. main.stet allows no other use.
 pub fn open_plans(state: State, viewer: Viewer, round: Round) -> List<Plan?> {
-  claim if succeeds { viewer.member == viewer.game.trainer }
+  claim succeeds == (viewer.member == viewer.game.trainer)
+  claim if succeeds { state.are_sealed(result, viewer.id(), viewer.game, round) }
 
   viewer.require_trainer()
   viewer.game.hotels.map(hotel => {
@@ -96,7 +97,11 @@ pub fn open_plans(state: State, viewer: Viewer, round: Round) -> List<Plan?> {
 
 // Returns the rounds that have closed, in order.
 pub fn closings(state: State, viewer: Viewer) -> List<Closing> {
-  state.closings.all().under(viewer.id()).values().map(stored => {
+  claim state.are_closings(result, viewer.id(), viewer.game.closed_rounds())
+
+  List.filled_by(viewer.game.closed_rounds(), at => {
+    stored =
+      state.closings.get((viewer.id(), at + 1)) else panic("a round that ended has a closing")
     stored.read(viewer.reader) else panic("a closing belongs to its game")
   })
 }

@@ -96,6 +96,14 @@ pub fn Game.require_open(self, round: Round) {
   if @stage != :open(round) { fail Refusal.round_not_open }
 }
 
+pub fn Game.closed_rounds(self) -> Size {
+  match @stage {
+    :lobby => 0
+    :open(round) => round - 1
+    :finished => @setup.rounds
+  }
+}
+
 // Returns none once the game has finished.
 pub fn Game.next_stage(self) -> Stage? {
   match @stage {

@@ -13,6 +13,7 @@ import server/saved_state
 import ./access
 import ./accounts
 import ./lobby
+import ./play
 import ./rounds
 import ./state { database }
 
@@ -26,7 +27,7 @@ claim never uses private_rows.read_as except [
   state.State.rules,
 ]
 
-claim never uses access.open_plans except [rounds.close]
+claim never uses access.open_plans except [play.close]
 
 fn add_routes(edit router: http.Router<Text>) {
   accounts.add_routes(edit router)

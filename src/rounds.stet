@@ -2,13 +2,13 @@
 // twice, can't act on the next one.
 import error
 import server/http { Request, Response, SignedIn }
-import server/private_rows { Private }
 import server/verbs { Verbs }
 import ./access
 import ./closing
 import ./game { Game, Refusal, Round }
 import ./lobby
 import ./plan { Plan }
+import ./play
 import ./report { Report }
 import ./results { Results }
 import ./state { database }
@@ -27,11 +27,12 @@ pub fn add_routes(edit router: http.Router<Text>) {
 }
 
 fn seal(caller: SignedIn<Text>, request: Request, id: Str, round: Round, plan: Plan) -> Response {
+  claim before play.seal(_, _, in_game, in_round, sealed) {
+    in_game == id and in_round == round and sealed == plan
+  }
+
   database.write(request, caller, (state, tx) => {
-    viewer = access.writer_for(state, tx, id)
-    viewer.require_player()
-    viewer.game.require_open(round) catch refusal { fail refusal.to_error() }
-    state.plans.put((id, round, tx.user_id), Private(tx.user_id, plan))
+    play.seal(edit state, tx, id, round, plan)
     http.json_of(200, plan)
   })
 }
@@ -45,17 +46,10 @@ fn show_plan(caller: SignedIn<Text>, request: Request, id: Str, round: Round) ->
 }
 
 fn close(caller: SignedIn<Text>, request: Request, id: Str, round: Round) -> Response {
-  database.write(request, caller, (state, tx) => {
-    viewer = access.writer_for(state, tx, id)
-    viewer.require_trainer()
-    game = viewer.game
-    game.require_open(round) catch refusal { fail refusal.to_error() }
+  claim before play.close(_, _, in_game, in_round) { in_game == id and in_round == round }
 
-    sealed = access.open_plans(state, viewer, round)
-    closed = closing.close(game.setup, round, access.closings(state, viewer), sealed)
-    state.closings.insert((id, round), Private(id, closed))
-    stage = game.next_stage() else panic("an open round has a stage after it")
-    state.put_game(id, Game { ..game, stage })
+  database.write(request, caller, (state, tx) => {
+    play.close(edit state, tx, id, round)
     http.json_of(200, lobby.view(state, access.writer_for(state, tx, id)))
   })
 }

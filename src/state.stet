@@ -4,7 +4,7 @@ import server/private_rows { Private }
 import server/saved_state { Tx }
 import server/store
 import ./closing { Closing }
-import ./game { Game, Hotel }
+import ./game { Game, Hotel, Round }
 import ./plan { Plan }
 
 pub data GameIndexes {
@@ -48,6 +48,31 @@ pub fn State.remove_game(edit self, id: Str) {
   @games.remove(id)
   _ = @plans.remove_range(:under(id))
   _ = @closings.remove_range(:under(id))
+}
+
+// Claims read the tables through these, and not through the code in access.stet that they judge.
+pub spec fn State.saved_game(self, id: Str) -> Game? {
+  @games.row(id)?.read(private_rows.read_as(id))
+}
+
+pub spec fn State.saved_plan(self, id: Str, round: Round, player: Str) -> Plan? {
+  @plans.row((id, round, player))?.read(private_rows.read_as(player))
+}
+
+pub spec fn State.saved_closing(self, id: Str, round: Int) -> Closing? {
+  if 1 <= round <= 20 { @closings.row((id, round))?.read(private_rows.read_as(id)) } else { none }
+}
+
+// `sealed` has what each hotel's own player has sealed for this round of this game.
+pub spec fn State.are_sealed(self, sealed: [Plan?], id: Str, game: Game, round: Round) -> Bool {
+  sealed.size == game.hotels.size and every at, hotel in game.hotels {
+    sealed[at] == if hotel.manager is some(player) { @saved_plan(id, round, player) } else { none }
+  }
+}
+
+// `closings` has this game's first rounds, in order.
+pub spec fn State.are_closings(self, closings: [Closing], id: Str, count: Int) -> Bool {
+  closings.size == count and every at, closed in closings { @saved_closing(id, at + 1) == closed }
 }
 
 fn may_change_game(user: Str, was: Game?, now: Game?) -> Bool {
