@@ -24,16 +24,56 @@ pub fn add_routes(edit router: http.Router<Text>) {
 // library calls it as that member.
 fn remove_member(edit state: State, edit tx: Tx, _member_id: Str) {
   for id in state.games.all_with_key(it => it.member, tx.user_id).keys() {
-    viewer = access.writer_for(state, tx, id)
-    if viewer.is_trainer() {
-      state.remove_game(id)
-    } else {
-      var game = viewer.game
-      game.leave(tx.user_id)
-      for round in 1..=game.setup.rounds { state.plans.remove((id, round, tx.user_id)) }
-      state.put_game(id, game)
-    }
+    invariant has_only_lost(old state, state, tx.user_id)
+
+    leave_game(edit state, tx, id)
   }
+}
+
+fn leave_game(edit state: State, tx: Tx, id: Str) {
+  claim if succeeds { has_only_lost(old state, state, tx.user_id) }
+
+  viewer = access.writer_for(state, tx, id)
+  if viewer.is_trainer() { return state.remove_game(id) }
+
+  var game = viewer.game
+  game.leave(tx.user_id)
+  for round in 1..game.setup.rounds + 1 {
+    invariant every key: (Text, Int, Text) {
+      state.plans.row(key) == (old state).plans.row(key)
+        or (state.plans.row(key) is none and key.0 == id and key.2 == tx.user_id)
+    }
+
+    state.plans.remove((id, round, tx.user_id))
+  }
+
+  state.put_game(id, game)
+}
+
+// All that has gone is games that the member ran, and their hotel and plans in those they've left.
+spec fn has_only_lost(before: State, after: State, member: Str) -> Bool {
+  every id: Text {
+    after.games.row(id) == before.games.row(id)
+      or (before.saved_game(id) is some(was)
+        and was.has_member(member)
+        and if was.trainer == member {
+          after.games.row(id) is none
+        } else {
+          after.saved_game(id) is some(now) and now.is_left_by(was, member)
+        })
+  }
+    and every key: (Text, Int, Text) {
+      after.plans.row(key) == before.plans.row(key)
+        or (after.plans.row(key) is none
+          and (after.games.row(key.0) is none
+            or (key.2 == member
+              and after.saved_game(key.0) is some(game)
+              and not game.has_member(member))))
+    }
+    and every key: (Text, Int) {
+      after.closings.row(key) == before.closings.row(key)
+        or (after.closings.row(key) is none and after.games.row(key.0) is none)
+    }
 }
 
 // server/members limits these two itself.

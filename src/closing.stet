@@ -121,7 +121,8 @@ pub fn close(setup: Setup, round: Round, earlier: [Closing], sealed: [Plan?]) ->
     match sealed[hotel] {
       some(plan) => result.plans[hotel] == plan
       none if round == 1 => result.plans[hotel] == house_plan
-      none => result.plans[hotel] == earlier[round - 2].plans[hotel]
+      none => hotel < earlier[round - 2].plans.size
+        and result.plans[hotel] == earlier[round - 2].plans[hotel]
     }
   }
 

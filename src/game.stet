@@ -68,6 +68,11 @@ pub fn Game.has_member(self, member: Str) -> Bool {
 }
 
 pub fn Game.join(edit self, member: Str, take name: Name) {
+  claim self == Game { ..old self, hotels: @hotels }
+  claim if succeeds { member != @trainer and @stage is :lobby }
+  claim @hotels.filter(it => not it.is_managed_by(member))
+    == (old @hotels).filter(it => not it.is_managed_by(member))
+
   if member == @trainer { fail Refusal.is_trainer }  // They know the seed.
   if @hotel_of(member) is not none { fail Refusal.already_playing }
   if @stage is not :lobby { fail Refusal.already_started }
@@ -82,8 +87,33 @@ pub fn Game.join(edit self, member: Str, take name: Name) {
 
 // After the start, the member's hotel stays in town, so that its guests keep their bookings.
 pub fn Game.leave(edit self, member: Str) {
-  at = @hotel_of(member) else return
-  if @stage is :lobby { _ = @hotels.remove(at) } else { @hotels[at].manager = none }
+  claim if member != @trainer { @is_left_by(old self, member) }
+
+  @hotels = if @stage is :lobby {
+    @hotels.filter(hotel => not hotel.is_managed_by(member))
+  } else {
+    @hotels.map(hotel => if hotel.is_managed_by(member) {
+      Hotel { ..hotel, manager: none }
+    } else {
+      hotel
+    })
+  }
+}
+
+// This is the game `was`, with the member's hotel closed or, after the start, left with no manager.
+pub spec fn Game.is_left_by(self, was: Game, member: Str) -> Bool {
+  self == Game { ..was, hotels: @hotels }
+    and not @has_member(member)
+    and @hotels
+      == if was.stage is :lobby {
+        was.hotels.filter(hotel => not hotel.is_managed_by(member))
+      } else {
+        was.hotels.map(hotel => if hotel.is_managed_by(member) {
+          Hotel { ..hotel, manager: none }
+        } else {
+          hotel
+        })
+      }
 }
 
 pub fn Game.start(edit self) {

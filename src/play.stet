@@ -5,7 +5,7 @@ import server/saved_state { Tx }
 import ./access
 import ./closing { Closing }
 import ./game { Game, Round }
-import ./plan { Plan }
+import ./plan { Plan, house_plan }
 import ./state { State }
 
 pub fn seal(edit state: State, tx: Tx, id: Str, round: Round, plan: Plan) {
@@ -32,6 +32,34 @@ pub fn close(edit state: State, tx: Tx, id: Str, round: Round) {
       and game.stage == :open(round)
       and game.trainer == tx.user_id)
 
+  claim if succeeds {
+    (old state).saved_game(id) is some(game)
+      and game.next_stage() is some(stage)
+      and state.saved_game(id) == Game { ..game, stage }
+  }
+
+  claim identical(state.plans, (old state).plans)
+  claim state.closings.differs_only_at((old state).closings, (id, round))
+  claim state.games.differs_only_at((old state).games, id)
+
+  claim if succeeds {
+    (old state).saved_game(id) is some(game)
+      and state.saved_closing(id, round) is some(saved)
+      and saved.plans.size == game.hotels.size
+      and every at, hotel in game.hotels {
+        if hotel.manager is some(player)
+            and (old state).plans.row((id, round, player)) is not none {
+          (old state).saved_plan(id, round, player) == saved.plans[at]
+        } else if round == 1 {
+          saved.plans[at] == house_plan
+        } else {
+          (old state).saved_closing(id, round - 1) is some(previous)
+            and at < previous.plans.size
+            and saved.plans[at] == previous.plans[at]
+        }
+      }
+  }
+
   // What's saved is the closing of this game's earlier rounds, with each hotel's last plan.
   claim if succeeds {
     (old state).saved_game(id) is some(game)
@@ -51,7 +79,9 @@ pub fn close(edit state: State, tx: Tx, id: Str, round: Round) {
   game.require_open(round) catch refusal { fail refusal.to_error() }
 
   sealed = access.open_plans(state, viewer, round)
-  closed = closing.close(game.setup, round, access.closings(state, viewer), sealed)
+  earlier = access.closings(state, viewer)
+  prove if round > 1 { state.saved_closing(id, round - 1) == earlier[round - 2] }
+  closed = closing.close(game.setup, round, earlier, sealed)
   state.closings.insert((id, round), Private(id, closed))
   stage = game.next_stage() else panic("an open round has a stage after it")
   state.put_game(id, Game { ..game, stage })

@@ -5,7 +5,7 @@ import server/saved_state { Tx }
 import server/store
 import ./closing { Closing }
 import ./game { Game, Hotel, Round }
-import ./plan { Plan }
+import ./plan { Plan, house_plan }
 
 pub data GameIndexes {
   code: store.Index<Text>,
@@ -102,6 +102,17 @@ fn may_edit_game(user: Str, before: Game, after: Game) -> Bool {
     }
 }
 
+// Returns what the hotel's player sealed for this round, or else the plan that it had before.
+fn State.last_plan(self, id: Str, round: Int, at: Size, hotel: Hotel) -> Plan? {
+  if hotel.manager is some(player) and @plans.get((id, round, player)) is some(row) {
+    return row.read(private_rows.read_as(player))
+  }
+
+  if round <= 1 { return house_plan }
+  previous = try @closings.get((id, round - 1))
+  (try previous.read(private_rows.read_as(id))).plans.get(at)
+}
+
 pub State is saved_state.Stored {
   keeps_members = true
 
@@ -115,7 +126,9 @@ pub State is saved_state.Stored {
         and may_change_game(tx.user_id, was?.read(reader), now?.read(reader))
     })
 
-    tx.guard_rule("a game changes only as its rules allow", games_follow_rules)
+    kept_games_follow_rules =
+      tx.keeps_rule("a game changes only as its rules allow", games_follow_rules)
+    proved require kept_games_follow_rules
 
     plans_follow_rules = plans.all_changes(before.plans, ((id, round, player), _, now) => {
       stored = games.get(id) else return now is none
@@ -129,7 +142,9 @@ pub State is saved_state.Stored {
       }
     })
 
-    tx.guard_rule("only its player changes a plan, while its round is open", plans_follow_rules)
+    kept_plans_follow_rules =
+      tx.keeps_rule("only its player changes a plan, while its round is open", plans_follow_rules)
+    proved require kept_plans_follow_rules
 
     // Bookings are only saved in closings, so this also keeps each guest's stay and price.
     closings_are_final = closings.all_changes(before.closings, ((id, _), was, _) => {
@@ -150,7 +165,34 @@ pub State is saved_state.Stored {
         and games.get(id)?.read(reader)?.stage != was
     })
 
-    tx.guard_rule("a closing is saved only as its round ends", closed_in_turn)
+    kept_closed_in_turn = tx.keeps_rule("a closing is saved only as its round ends", closed_in_turn)
+    proved require kept_closed_in_turn
+
+    none_skipped = games.all_changes(before.games, (id, was, now) => {
+      reader = private_rows.read_as(id)
+      stage = was?.read(reader)?.stage
+      if stage is some(:open(round)) and now is some(row) and row.read(reader)?.stage != stage {
+        closings.has((id, round))
+      } else {
+        true
+      }
+    })
+
+    kept_none_skipped = tx.keeps_rule("a round ends only with its closing", none_skipped)
+    proved require kept_none_skipped
+
+    has_last_plans = closings.all_changes(before.closings, ((id, round), _, now) => {
+      row = now else return true
+      reader = private_rows.read_as(id)
+      closed = row.read(reader) else return false
+      game = before.games.get(id) else return false
+      hotels = game.read(reader)?.hotels else return false
+      closed.plans.size == hotels.size
+        and every at, hotel in hotels { before.last_plan(id, round, at, hotel) == closed.plans[at] }
+    })
+
+    kept_has_last_plans = tx.keeps_rule("a closing has each hotel's last plan", has_last_plans)
+    proved require kept_has_last_plans
 
     tx.guard_rule(
       "a trainer has at most 200 games",

@@ -3,12 +3,16 @@
 import ./game { Setup, Stage }
 import ./plan { house_plan }
 
-// Returns whether the rules let `user` make this edit to `before`.
-fn allows(before: State, user: Str, make_edit: fn(edit State)) -> Bool {
+// Returns the first rule that `user` would break by making this edit to `before`.
+fn broken_rule(before: State, user: Str, make_edit: fn(edit State)) -> Text? {
   var after = copy before, tx = saved_state.fake_tx(user, Moment.epoch())
   make_edit(edit after)
   saved_state.run_rules(before, after, edit tx)
-  tx.broken_rule is none
+  tx.broken_rule.map(rule => "{rule.text()}")
+}
+
+fn allows(before: State, user: Str, make_edit: fn(edit State)) -> Bool {
+  broken_rule(before, user, make_edit) is none
 }
 
 fn new_game() -> Game {
@@ -85,8 +89,13 @@ test "only its player changes a plan, while its round is open" {
   expect allows(playing, "tess", state => state.remove_game("g"))
 }
 
-fn put_closing(edit state: State, round: Int, travelers: Size) {
-  closed = Closing { plans: [], travelers, bookings: [], refused: [] }
+fn put_closing(
+  edit state: State,
+  round: Int,
+  travelers: Size,
+  plans: [Plan] = [house_plan, house_plan],
+) {
+  closed = Closing { plans, travelers, bookings: [], refused: [] }
   state.closings.put(("g", round), Private("g", closed))
 }
 
@@ -98,15 +107,44 @@ fn end_first_round(edit state: State, saved_as: Int) {
 test "a closing is saved only as its round ends" {
   playing = state_with(game_at(:open(1)))
   expect allows(playing, "tess", state => end_first_round(edit state, 1))
-  expect not allows(playing, "tess", state => end_first_round(edit state, 2))
-  expect not allows(playing, "tess", state => put_closing(edit state, 1, 5))
+  rule = "a closing is saved only as its round ends"
+  expect broken_rule(playing, "tess", state => end_first_round(edit state, 2)) == rule
+  expect broken_rule(playing, "tess", state => put_closing(edit state, 1, 5)) == rule
+}
+
+test "a round ends only with its closing" {
+  expect broken_rule(
+    state_with(game_at(:open(1))),
+    "tess",
+    state => state.put_game("g", game_at(:open(2))),
+  ) == "a round ends only with its closing"
+}
+
+test "a closing has each hotel's last plan" {
+  (first, second) = (Plan { prices: [1; 7] }, Plan { prices: [2; 7] })
+
+  // Ann sealed a plan in the first round, and Bo in the second.
+  var playing = state_with(game_at(:open(2)))
+  playing.plans.put(("g", 1, "ann"), Private("ann", first))
+  put_closing(edit playing, 1, 5, [first, house_plan])
+  playing.plans.put(("g", 2, "bo"), Private("bo", second))
+
+  plans = List.filled_by(each(1..=3), _ => each(first, second, house_plan))
+  broken = broken_rule(playing, "tess", state => {
+    put_closing(edit state, 2, 5, plans)
+    state.put_game("g", game_at(:finished))
+  })
+
+  expect broken
+    == if plans == [first, second] { none } else { "a closing has each hotel's last plan" }
 }
 
 test "a closing never changes while its game exists" {
   var playing = State {}
   end_first_round(edit playing, 1)
-  expect not allows(playing, "tess", state => put_closing(edit state, 1, 6))
-  expect not allows(playing, "tess", state => state.closings.remove(("g", 1)))
+  rule = "a closing never changes while its game exists"
+  expect broken_rule(playing, "tess", state => put_closing(edit state, 1, 6)) == rule
+  expect broken_rule(playing, "tess", state => state.closings.remove(("g", 1))) == rule
   expect allows(playing, "tess", state => state.remove_game("g"))
 }
 
