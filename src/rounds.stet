@@ -1,14 +1,12 @@
 // The routes for playing a round. Each names its round, so that a request that arrives late, or
 // twice, can't act on the next one.
-import error
 import server/http { Request, Response, SignedIn }
 import server/verbs { Verbs }
 import ./access
-import ./closing
-import ./game { Game, Refusal, Round }
-import ./lobby
+import ./game { Round }
 import ./plan { Plan }
 import ./play
+import ./replies
 import ./report { Report }
 import ./results { Results }
 import ./state { database }
@@ -38,11 +36,7 @@ fn seal(caller: SignedIn<Text>, request: Request, id: Str, round: Round, plan: P
 }
 
 fn show_plan(caller: SignedIn<Text>, request: Request, id: Str, round: Round) -> Plan {
-  database.read(request, state => {
-    viewer = access.viewer_for(state, caller, id)
-    viewer.require_player()
-    error.found(access.own_plan(state, viewer, round))
-  })
+  database.read(request, state => replies.own_plan(state, caller, id, round))
 }
 
 fn close(caller: SignedIn<Text>, request: Request, id: Str, round: Round) -> Response {
@@ -50,23 +44,14 @@ fn close(caller: SignedIn<Text>, request: Request, id: Str, round: Round) -> Res
 
   database.write(request, caller, (state, tx) => {
     play.close(edit state, tx, id, round)
-    http.json_of(200, lobby.view(state, access.writer_for(state, tx, id)))
+    http.json_of(200, replies.game_view(state, access.writer_for(state, tx, id)))
   })
 }
 
 fn show_results(caller: SignedIn<Text>, request: Request, id: Str, round: Round) -> Results {
-  database.read(request, state => {
-    viewer = access.viewer_for(state, caller, id)
-    closings = access.closings(state, viewer)
-    if round > closings.size { fail error.not_found("that round hasn't closed") }
-    results.view(viewer, closings[..round])
-  })
+  database.read(request, state => replies.round_results(state, caller, id, round))
 }
 
 fn show_report(caller: SignedIn<Text>, request: Request, id: Str) -> Report {
-  database.read(request, state => {
-    viewer = access.viewer_for(state, caller, id)
-    if viewer.game.stage is not :finished { fail Refusal.not_finished.to_error() }
-    report.of(viewer.game, access.closings(state, viewer))
-  })
+  database.read(request, state => replies.final_report(state, caller, id))
 }

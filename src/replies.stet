@@ -1,0 +1,97 @@
+// The reply to each GET, as a function of the saved data and the caller. privacy.stet proves what
+// these don't give away, so a handler should only pass its inputs on to one of them.
+import error
+import json { Json }
+import server/http { SignedIn }
+import ./access { Viewer }
+import ./game { Refusal, Rooms, Round, Seed, Setup }
+import ./money { Compensation }
+import ./plan { Plan }
+import ./report { Report }
+import ./results { Results }
+import ./state { State }
+import ./week { Day }
+
+pub data HotelView { name: Text, is_yours: Bool, has_sealed: Bool? }
+
+// What's on each night, so that players can tell which will be busy.
+pub data Event { night: Day, event: Text, percent_of_crowd: Int }
+
+pub data GameView is Json {
+  id: Text,
+  title: Text,
+  rooms: Rooms,
+  rounds: Round,
+  compensation: Compensation,
+  stage: Text,
+  open_round: Round?,
+  hotels: List<HotelView>,
+  week: List<Event>,
+  // Only the trainer gets these. A player who had the seed could work out every traveler.
+  code: Text?,
+  seed: Seed?,
+}
+
+pub fn game_view(state: State, viewer: Viewer) -> GameView {
+  game = viewer.game
+  Setup { rooms, rounds, compensation, seed } = game.setup
+  (stage, open_round) = match game.stage {
+    :lobby => ("lobby", none)
+    :open(round) => ("open", some(round))
+    :finished => ("finished", none)
+  }
+
+  hotels = List.filled_by(game.hotels.size, at => HotelView {
+    name: game.hotels[at].name,
+    is_yours: viewer.hotel() == at,
+    has_sealed: access.has_sealed(state, viewer, at),
+  })
+
+  GameView {
+    id: viewer.id(),
+    title: game.title,
+    rooms,
+    rounds,
+    compensation,
+    stage,
+    open_round,
+    hotels,
+    week: Day.all.map(day => Event { night: day, event: day.event, percent_of_crowd: day.draw }),
+    code: viewer.if_trainer(game.code),
+    seed: viewer.if_trainer(seed),
+  }
+}
+
+pub fn one_game(state: State, caller: SignedIn<Text>, id: Str) -> GameView {
+  game_view(state, access.viewer_for(state, caller, id))
+}
+
+pub type PageSize = Int where 1 <= it <= 200
+
+pub data GameList { games: List<GameView>, next: Text? }
+pub GameList is Json { writes_null = true }
+
+pub fn games(state: State, caller: SignedIn<Text>, from: Str, limit: PageSize) -> GameList {
+  newest_first = state.games.all_with_key(it => it.member, caller.id).reversed()
+  page = newest_first.page(from, limit, (id, _) => id)
+  GameList { games: page.items.map(id => one_game(state, caller, id)), next: page.next }
+}
+
+pub fn own_plan(state: State, caller: SignedIn<Text>, id: Str, round: Round) -> Plan {
+  viewer = access.viewer_for(state, caller, id)
+  viewer.require_player()
+  error.found(access.own_plan(state, viewer, round))
+}
+
+pub fn round_results(state: State, caller: SignedIn<Text>, id: Str, round: Round) -> Results {
+  viewer = access.viewer_for(state, caller, id)
+  closings = access.closings(state, viewer)
+  if round > closings.size { fail error.not_found("that round hasn't closed") }
+  results.view(viewer, closings[..round])
+}
+
+pub fn final_report(state: State, caller: SignedIn<Text>, id: Str) -> Report {
+  viewer = access.viewer_for(state, caller, id)
+  if viewer.game.stage is not :finished { fail Refusal.not_finished.to_error() }
+  report.of(viewer.game, access.closings(state, viewer))
+}
