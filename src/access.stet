@@ -2,32 +2,46 @@
 // caller themselves.
 import error
 import server/http
-import server/private_rows { Reader }
+import server/private_rows { Private, Reader }
 import server/saved_state { Tx }
+import server/store
 import ./closing { Closing }
 import ./game { Game, Round }
 import ./plan { Plan }
-import ./state { State }
+import ./state { GameIndexes, State }
+
+pub type Games = store.Table<Text, Private<Game>, store.InMemory, GameIndexes>
 
 // Someone who takes part in a game, along with that game as it's saved.
 pub check Viewer { pub readonly game: Game, reader: Reader, member: Text }
 
 // Someone else's game gets 404, as if it didn't exist.
-fn admit(state: State, member: Str, id: Str) -> Viewer {
+fn admit(games: Games, member: Str, id: Str) -> Viewer {
   claim if succeeds { result.member == member and result.game.has_member(member) }
 
   reader = private_rows.read_as(id)
-  game = error.found(error.found(state.games.get(id)).read(reader))
+  game = error.found(error.found(games.get(id)).read(reader))
   if not game.has_member(member) { fail error.not_found() }
   Viewer { game, reader, member }
 }
 
 pub fn viewer_for(state: State, caller: http.SignedIn<Text>, id: Str) -> Viewer {
-  admit(state, caller.id, id)
+  admit(state.games, caller.id, id)
 }
 
 // Use this inside a change. A handler can't set whom that change is for.
-pub fn writer_for(state: State, tx: Tx, id: Str) -> Viewer { admit(state, tx.user_id, id) }
+pub fn writer_for(state: State, tx: Tx, id: Str) -> Viewer { admit(state.games, tx.user_id, id) }
+
+// Returns a page of the caller's games, newest first, and the cursor for the next one.
+pub fn page_of_games(
+  games: Games,
+  caller: http.SignedIn<Text>,
+  from: Str,
+  limit: Size,
+) -> (List<Viewer>, Text?) {
+  page = games.all_with_key(it => it.member, caller.id).reversed().page(from, limit, (id, _) => id)
+  (page.items.map(id => admit(games, caller.id, id)), page.next)
+}
 
 // Returns the id of the game that has this code, and the game, for someone who wants to join it.
 pub fn game_with_code(state: State, code: Str) -> (Text, Game) {

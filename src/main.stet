@@ -14,6 +14,7 @@ import ./access
 import ./accounts
 import ./lobby
 import ./play
+import ./privacy
 import ./rounds
 import ./state { database }
 

@@ -72,9 +72,12 @@ pub data GameList { games: List<GameView>, next: Text? }
 pub GameList is Json { writes_null = true }
 
 pub fn games(state: State, caller: SignedIn<Text>, from: Str, limit: PageSize) -> GameList {
-  newest_first = state.games.all_with_key(it => it.member, caller.id).reversed()
-  page = newest_first.page(from, limit, (id, _) => id)
-  GameList { games: page.items.map(id => one_game(state, caller, id)), next: page.next }
+  claim if succeeds {
+    every shown in result.games { one_game(state, caller, shown.id) == shown }
+  }
+
+  (viewers, next) = access.page_of_games(state.games, caller, from, limit)
+  GameList { games: viewers.map(viewer => game_view(state, viewer)), next }
 }
 
 pub fn own_plan(state: State, caller: SignedIn<Text>, id: Str, round: Round) -> Plan {

@@ -3,9 +3,9 @@ import json { Json }
 import ./booking { Booking, Occupancy, occupancy, rooms_taken }
 import ./closing { Closing, Refused, standing }
 import ./festival
-import ./game { Game, Setup }
+import ./game { Game, Hotel, Rooms }
 import ./lost { Loss }
-import ./money { Money, Rate }
+import ./money { Compensation, Money, Rate }
 import ./results { BookingView, booking_view }
 import ./week { Day, night_count }
 
@@ -41,14 +41,12 @@ data HotelReport {
 // The hotels are in order of earnings. Those that earned the same share a rank.
 pub data Report is Json { hotels: List<HotelReport> }
 
-fn settle(setup: Setup, hotel: Size, bookings: [Booking]) -> Accounts {
+fn settle(rooms: Rooms, compensation: Compensation, hotel: Size, bookings: [Booking]) -> Accounts {
   claim result.earnings == result.room_income - result.turned_away.sum(it => it.cost)
   claim result.overbooking_cost == result.turned_away.sum(it => it.cost)
-  claim every guest in result.turned_away {
-    guest.cost == setup.compensation * guest.booking.nights
-  }
+  claim every guest in result.turned_away { guest.cost == compensation * guest.booking.nights }
 
-  spec checked = festival.check_in(hotel, setup.rooms, bookings)
+  spec checked = festival.check_in(hotel, rooms, bookings)
   claim result.room_income == checked.stayed.sum(it => it.price)
   claim result.guests_stayed == checked.stayed.size
   claim every night in 0..night_count {
@@ -59,12 +57,12 @@ fn settle(setup: Setup, hotel: Size, bookings: [Booking]) -> Accounts {
   claim result.turned_away.size == checked.turned_away.size
   claim every at, guest in checked.turned_away {
     result.turned_away[at].booking == booking_view(guest)
-      and result.turned_away[at].cost == setup.compensation * guest.stay.nights
+      and result.turned_away[at].cost == compensation * guest.stay.nights
   }
 
-  guests = festival.check_in(hotel, setup.rooms, bookings)
+  guests = festival.check_in(hotel, rooms, bookings)
   turned_away = guests.turned_away.map(booking => {
-    TurnedAway { booking: booking_view(booking), cost: setup.compensation * booking.stay.nights }
+    TurnedAway { booking: booking_view(booking), cost: compensation * booking.stay.nights }
   })
 
   room_income = guests.stayed.sum(it => it.price)
@@ -109,12 +107,17 @@ fn losses_of(hotel: Size, closings: [Closing]) -> List<Loss> {
     .sorted_by(loss => -loss.shortfall().units)
 }
 
-// Returns a line for each hotel, in the game's order.
-fn lines(game: Game, closings: [Closing]) -> List<HotelReport> {
-  claim result.size == game.hotels.size
+// Returns a line for each hotel, in the game's order. It isn't given the seed, so it can't show it.
+fn lines(
+  hotels: [Hotel],
+  rooms: Rooms,
+  compensation: Compensation,
+  closings: [Closing],
+) -> List<HotelReport> {
+  claim result.size == hotels.size
   claim every hotel, line in result {
-    line.name == game.hotels[hotel].name
-      and line.accounts == settle(game.setup, hotel, standing(closings))
+    line.name == hotels[hotel].name
+      and line.accounts == settle(rooms, compensation, hotel, standing(closings))
       and line.rank == 1 + result.count(other => other.accounts.earnings > line.accounts.earnings)
       and line.refused.sold_out == closings.sum(closing => closing.refused[hotel].sold_out)
       and line.refused.min_stay == closings.sum(closing => closing.refused[hotel].min_stay)
@@ -127,10 +130,10 @@ fn lines(game: Game, closings: [Closing]) -> List<HotelReport> {
   }
 
   bookings = standing(closings)
-  accounts = List.filled_by(game.hotels.size, hotel => settle(game.setup, hotel, bookings))
+  accounts = List.filled_by(hotels.size, hotel => settle(rooms, compensation, hotel, bookings))
   List.filled_by(accounts.size, hotel => HotelReport {
     rank: 1 + accounts.count(other => other.earnings > accounts[hotel].earnings),
-    name: game.hotels[hotel].name,
+    name: hotels[hotel].name,
     accounts: accounts[hotel],
     refused: Refused {
       sold_out: closings.sum(closing => closing.refused[hotel].sold_out),
@@ -143,7 +146,10 @@ fn lines(game: Game, closings: [Closing]) -> List<HotelReport> {
 pub fn of(game: Game, closings: [Closing]) -> Report {
   // Each hotel has exactly one line, and the best comes first.
   claim result.hotels.size == game.hotels.size
-  claim is_permutation(result.hotels, lines(game, closings))
+  claim is_permutation(
+    result.hotels,
+    lines(game.hotels, game.setup.rooms, game.setup.compensation, closings),
+  )
   claim result.hotels.sorted((a, b) => a.rank < b.rank)
 
   claim every hotel in result.hotels {
@@ -151,5 +157,8 @@ pub fn of(game: Game, closings: [Closing]) -> Report {
     earnings == room_income - turned_away.sum(it => it.cost)
   }
 
-  Report { hotels: lines(game, closings).sorted_by(it => it.rank) }
+  Report {
+    hotels: lines(game.hotels, game.setup.rooms, game.setup.compensation, closings)
+      .sorted_by(it => it.rank),
+  }
 }

@@ -1,5 +1,5 @@
 import sim
-import ./game { Hotel, Round, Seed }
+import ./game { Round, Seed, Setup }
 import ./plan { Plan }
 import ./week { Length, Night, Stay }
 
@@ -67,7 +67,7 @@ test "each night, a hotel turns away no more guests than it overbooked" (seed: S
   }
 
   for hotel, most in most_overbooked {
-    turned_away = settle(setup, hotel, standing(closings)).turned_away
+    turned_away = settle(setup.rooms, setup.compensation, hotel, standing(closings)).turned_away
     for day in Day.all {
       expect turned_away.count(guest => guest.booking.arrival == day) <= most
     }
