@@ -63,6 +63,10 @@ pub fn Viewer.if_trainer<T: Copy>(self, value: T) -> T? {
 
 // A hotel's sales and overbooking are kept from its rivals until the game has finished.
 pub fn Viewer.may_see_books(self, hotel: Size) -> Bool {
+  claim if result and @game.stage is not :finished and @member != @game.trainer {
+    hotel < @game.hotels.size and @game.hotels[hotel].manager is some(player) and player == @member
+  }
+
   @is_trainer() or @hotel() == hotel or @game.stage is :finished
 }
 
@@ -109,7 +113,8 @@ pub fn open_plans(state: State, viewer: Viewer, round: Round) -> List<Plan?> {
   })
 }
 
-// Returns the rounds that have closed, in order.
+// Returns the rounds that have closed, in order. They say who will cancel, so main.stet limits who
+// gets them.
 pub fn closings(state: State, viewer: Viewer) -> List<Closing> {
   claim state.are_closings(result, viewer.id(), viewer.game.closed_rounds())
 
@@ -118,4 +123,16 @@ pub fn closings(state: State, viewer: Viewer) -> List<Closing> {
       state.closings.get((viewer.id(), at + 1)) else panic("a round that ended has a closing")
     stored.read(viewer.reader) else panic("a closing belongs to its game")
   })
+}
+
+// Returns the closings without the cancellations that are still to come, which nobody may know.
+pub fn known_closings(state: State, viewer: Viewer) -> List<Closing> {
+  claim result.size == viewer.game.closed_rounds()
+  claim every at, known in result {
+    state.saved_closing(viewer.id(), at + 1) is some(closed)
+      and known == closed.as_known_after(result.size)
+  }
+
+  saved = closings(state, viewer)
+  saved.map(closing => closing.as_known_after(saved.size))
 }

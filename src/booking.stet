@@ -3,8 +3,8 @@ import ./game { Round }
 import ./money { Money }
 import ./week { Stay, night_count }
 
-// A booking is never edited. It knows from the start whether its guest will cancel, so a reply
-// mustn't show `cancels_in` before that round has closed.
+// A booking is never edited. It knows from the start whether its guest will cancel, so replies
+// only get it through `as_known_after`.
 pub data Booking {
   round: Round,
   traveler: Size,  // a position in that round's crowd
@@ -21,6 +21,15 @@ pub fn Booking.stands_after(self, round: Int) -> Bool {
   claim result == not (@cancels_in is some(last) and last <= round)
 
   if @cancels_in is some(last) { last > round } else { true }
+}
+
+// Returns the booking without a cancellation that's still to come after this round.
+pub fn Booking.as_known_after(self, round: Int) -> Booking {
+  claim result == Booking { ..self, cancels_in: result.cancels_in }
+  claim result.cancels_in
+    == if @cancels_in is some(last) and last <= round { @cancels_in } else { none }
+
+  if @stands_after(round) { Booking { ..self, cancels_in: none } } else { self }
 }
 
 pub spec fn booked_before(a: Booking, b: Booking) -> Bool {

@@ -30,6 +30,13 @@ pub spec fn Closing.is_of_round(self, round: Int) -> Bool {
   is_in_booking_order(@bookings) and every booking in @bookings { booking.round == round }
 }
 
+// Returns what may be known of a closing after this round. Its losses are kept for the final
+// report, since they tell who would have canceled.
+pub fn Closing.as_known_after(self, round: Int) -> Closing {
+  bookings = @bookings.map(booking => booking.as_known_after(round))
+  Closing { plans: @plans, travelers: @travelers, bookings, refused: @refused }
+}
+
 // Returns the bookings that are left after these rounds, oldest first.
 pub fn standing(closings: [Closing]) -> List<Booking> {
   claim every booking: Booking {

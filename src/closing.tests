@@ -1,3 +1,6 @@
+import sim
+import ./game { Seed }
+
 const setup = Setup { rooms: 10, rounds: 3, compensation: 200, seed: 7 }
 const cheap = Plan { prices: [10; 7] }
 
@@ -29,4 +32,19 @@ test "a refusal is counted against its hotel and its cause" {
 
   full = close(one_round, 1, [], [unaffordable, cheap])
   expect full.refused == [Refused {}, Refused { sold_out: full.travelers - full.bookings.size }]
+}
+
+// privacy.stet proves that no reply shows a coming cancellation. This is the other way that one
+// could get out: by making a difference to a later round.
+test "a coming cancellation changes nothing that a later round shows" (seed: Seed) {
+  (game, sealed) = (Setup { ..setup, seed }, List.filled(2, some(cheap)))
+  first = close(game, 1, [], sealed)
+
+  var other = copy first
+  for edit booking in other.bookings {
+    if booking.cancels_in != 1 { booking.cancels_in = sim.one_of([none, some(2), some(3)]) }
+  }
+
+  expect close(game, 2, [first], sealed).as_known_after(2)
+    == close(game, 2, [other], sealed).as_known_after(2)
 }

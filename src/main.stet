@@ -15,6 +15,7 @@ import ./accounts
 import ./lobby
 import ./play
 import ./privacy
+import ./replies
 import ./rounds
 import ./state { database }
 
@@ -29,6 +30,9 @@ claim never uses private_rows.read_as except [
 ]
 
 claim never uses access.open_plans except [play.close]
+
+// Who will cancel is only known to a closing, and to the report once the game has finished.
+claim never uses access.closings except [play.close, access.known_closings, replies.final_report]
 
 fn add_routes(edit router: http.Router<Text>) {
   accounts.add_routes(edit router)

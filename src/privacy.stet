@@ -3,7 +3,9 @@
 import error
 import server/http { SignedIn }
 import server/private_rows { Private }
+import ./closing { Closing }
 import ./game { Game, Round, Seed }
+import ./lost { Loss }
 import ./plan { Plan }
 import ./replies { GameList, GameView, PageSize }
 import ./report { Report }
@@ -78,7 +80,7 @@ pub fn seed_changes_no_reply(
   caller: SignedIn<Text>,
   get: Get,
   id: Str,
-  take game: Game,
+  game: Game,
   other_seed: Seed,
   other_code: Str,
 ) -> ProofOnly<Bool> fails nothing {
@@ -95,4 +97,69 @@ pub fn seed_changes_no_reply(
   after = reply_to(state, caller, get)
   prove identical(before, after) by { cases get }
   proof_only(identical(before, after))
+}
+
+// While a game goes on, whether and when a guest will cancel changes no reply to anyone. Nor do
+// the lost bookings, which depend on that.
+pub fn coming_cancellation_changes_no_reply(
+  edit state: State,
+  caller: SignedIn<Text>,
+  get: Get,
+  id: Str,
+  round: Round,
+  game: Game,
+  take closed: Closing,
+  at: Size,
+  other_round: Round?,
+  take other_losses: List<Loss>,
+) -> ProofOnly<Bool> fails nothing {
+  claim result
+
+  if get is :final_report(_) { return proof_only(true) }  // The next proof covers that.
+  :open(now) = game.stage else return proof_only(true)
+  booking = closed.bookings.get(at) else return proof_only(true)
+  if booking.cancels_in is some(last) and last < now { return proof_only(true) }
+  if other_round is some(last) and last < now { return proof_only(true) }
+
+  var other = copy closed
+  other.bookings[at].cancels_in = other_round
+  other.lost = other_losses
+  prove closed.as_known_after(now - 1) == other.as_known_after(now - 1)
+
+  state.put_game(id, game)
+  state.closings.put((id, round), Private(id, closed))
+  before = reply_to(state, caller, get)
+  state.closings.put((id, round), Private(id, other))
+  after = reply_to(state, caller, get)
+  prove if get is :round_results(_, _) { identical(before, after) }
+  prove identical(before, after) by { cases get }
+  proof_only(identical(before, after))
+}
+
+// Nothing in a game's closings changes any report until that game has finished.
+pub fn unfinished_game_changes_no_report(
+  edit state: State,
+  caller: SignedIn<Text>,
+  asked_id: Str,
+  id: Str,
+  round: Round,
+  game: Game,
+  take other: Closing,
+) -> ProofOnly<Bool> fails nothing {
+  claim result
+
+  if game.stage is :finished { return proof_only(true) }
+
+  state.put_game(id, game)
+  before = report_reply(state, caller, asked_id)
+  state.closings.put((id, round), Private(id, other))
+  after = report_reply(state, caller, asked_id)
+  prove state.saved_game(id) == game
+  prove if asked_id == id { before is :refused(_) and after is :refused(_) }
+  prove identical(before, after) by { cases asked_id == id }
+  proof_only(identical(before, after))
+}
+
+fn report_reply(state: State, caller: SignedIn<Text>, id: Str) -> Reply {
+  :report(replies.final_report(state, caller, id) catch refusal { return :refused(refusal) })
 }

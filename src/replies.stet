@@ -88,12 +88,14 @@ pub fn own_plan(state: State, caller: SignedIn<Text>, id: Str, round: Round) -> 
 
 pub fn round_results(state: State, caller: SignedIn<Text>, id: Str, round: Round) -> Results {
   viewer = access.viewer_for(state, caller, id)
-  closings = access.closings(state, viewer)
+  closings = access.known_closings(state, viewer)
   if round > closings.size { fail error.not_found("that round hasn't closed") }
   results.view(viewer, closings[..round])
 }
 
 pub fn final_report(state: State, caller: SignedIn<Text>, id: Str) -> Report {
+  claim if succeeds { state.saved_game(id)?.stage is some(:finished) }
+
   viewer = access.viewer_for(state, caller, id)
   if viewer.game.stage is not :finished { fail Refusal.not_finished.to_error() }
   report.of(viewer.game, access.closings(state, viewer))

@@ -46,6 +46,14 @@ pub data Results is Json { round: Round, travelers: Size, hotels: List<HotelResu
 
 // `closings` ends with the round to show.
 pub fn view(viewer: Viewer, closings: [Closing]) -> Results {
+  // Of a rival's hotel, a player gets only its prices and minimum stays until the game ends.
+  claim every hotel, shown in result.hotels {
+    plan = closings[closings.size - 1].plans[hotel]
+    shown.prices == plan.prices
+      and shown.min_stays == plan.min_stays
+      and (shown.books is not none) == viewer.may_see_books(hotel)
+  }
+
   round = closings.size
   last = closings[round - 1]
   left = standing(closings)
