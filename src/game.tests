@@ -1,3 +1,5 @@
+import random
+
 fn game_with(names: [Text]) -> Game {
   setup = Setup { rooms: 2, rounds: 2, compensation: 200, seed: 1 }
   var game = Game { title: "May", trainer: "tess", code: "CODE", setup }
@@ -7,6 +9,14 @@ fn game_with(names: [Text]) -> Game {
 
 test "the order of joining leaves no trace" {
   expect game_with(["birch", "Alder", "Cedar"]) == game_with(["Cedar", "birch", "Alder"])
+}
+
+test "any order of joining gives the same game" (seed: Seed) {
+  var names: List<Text> = ["Alder", "birch", "Birch Inn", "Cedar", "Édouard", "7 Seas"]
+  var rng = random.new(seed)
+  first = game_with(names)
+  rng.shuffle(edit names)
+  expect game_with(names) == first
 }
 
 test "a town holds 20 hotels" {

@@ -210,6 +210,39 @@ test "a rival can't even tell whether Ann has sealed a plan" with scenarios {
   })
 }
 
+test "nobody else can tell what's in Ann's plan, not even the trainer" with scenarios {
+  two_worlds.run(with_server, except: ["POST /games/:id/rounds/:round/close"], worlds => {
+    class = class_in_play()
+    _ = class.close(1)
+    plan = "{class.path}/rounds/2/plan"
+    _ = class.bo.put(plan, flat(100))
+    _ = worlds.secretly_either(
+      owner: class.ann,
+      outsiders: [class.bo, class.tess],
+      () => class.ann.put(plan, flat(99)),
+      () => class.ann.put(plan, flat(101)),
+    )
+  })
+}
+
+test "a player can't tell which seed the trainer chose" with scenarios {
+  two_worlds.run(with_server, worlds => {
+    (tess, ann, bo) = (sign_up("tess"), sign_up("ann"), sign_up("bo"))
+    made = worlds.secretly_either(
+      owner: tess,
+      outsiders: [ann, bo],
+      () => tess.post("/games", `{"title":"May","seed":111111}`),
+      () => tess.post("/games", `{"title":"May","seed":222222}`),
+    )
+
+    path = "/games/{made.text_at("id")}"
+    expect open_hotel(ann, made.text_at("code"), "Alder").status() == 201
+    expect open_hotel(bo, made.text_at("code"), "Birch").status() == 201
+    expect tess.post("{path}/start", "").status() == 200
+    expect ann.put("{path}/rounds/1/plan", flat(100)).status() == 200
+  })
+}
+
 test "the trainer closes each round in turn, and a late plan is refused" with scenarios {
   with_server(() => {
     class = class_in_play()
@@ -276,6 +309,93 @@ test "joining first, sealing first, waiting and revising all change nothing" wit
     })
 
     expect ann_first == bo_first
+  })
+}
+
+type Player = ann | bo
+type Town = may | june
+type Price = Int where 1 <= it <= 3
+type Move = seal(Town, Player, Price) | seal_late(Town, Player) | close(Town) | crash
+type Moves = List<Move> where it.size <= 14
+
+// The model of a game of three rounds. `prices` has each player's latest price.
+data GameModel { path: Text, round: Int = 1, prices: [Int; 2] = [150, 150] }
+
+// Ann and Bo play two games at once, and their hotels are in a different order in each.
+test "each closing has the last price that each player sealed in that game" (moves: Moves)
+    with scenarios {
+  with_server(() => {
+    Class { path, tess, ann, bo, .. } = class_in_play()
+    june = tess.post("/games", `{"title":"June","rooms":1,"rounds":3}`)
+    _ = open_hotel(ann, june.text_at("code"), "Birch")
+    _ = open_hotel(bo, june.text_at("code"), "Alder")
+    var games = [GameModel { path }, GameModel { path: "/games/{june.text_at("id")}" }]
+    _ = tess.post("{games[1].path}/start", "")
+
+    players = [ann, bo]
+    for move in moves + [:close(:may), :close(:june)] {
+      match move {
+        :seal(town, player, price) => {
+          edit game = games[Int(town)]
+          reply = players[Int(player)].put("{game.path}/rounds/{game.round}/plan", flat(price))
+          expect reply.status() == if game.round <= 3 { 200 } else { 409 }
+          game.prices[Int(player)] = price
+        }
+        :seal_late(town, player) => {
+          game = games[Int(town)]
+          if game.round == 1 { continue }
+          reply = players[Int(player)].put("{game.path}/rounds/{game.round - 1}/plan", flat(9))
+          expect is_refused(reply, "round_not_open")
+        }
+        :close(town) => {
+          edit game = games[Int(town)]
+          if game.round > 3 { continue }
+          round = "{game.path}/rounds/{game.round}"
+          expect tess.post("{round}/close", "").status() == 200
+          game.round += 1
+
+          shown = tess.get(round)
+          for player, price in game.prices {
+            hotel = if town is :may { player } else { 1 - player }
+            expect shown.text_at("hotels.{hotel}.prices.0") == "{price}.00"
+          }
+        }
+        :crash => {
+          kill()
+          start([])
+        }
+      }
+    }
+  })
+}
+
+test "plans that are sealed at the same time all count" with scenarios {
+  with_server(() => {
+    class = class_in_play()
+    (round, players) = ("{class.path}/rounds/1", [class.ann, class.bo])
+    statuses = simulate(only: [], () => {
+      tasks.map_index(2, i => players[i].put("{round}/plan", flat(100 + i)).status())
+    })
+
+    expect statuses == [200, 200] and class.close(1).status() == 200
+    shown = class.tess.get(round)
+    expect shown.text_at("hotels.0.prices.0") == "100.00"
+      and shown.text_at("hotels.1.prices.0") == "101.00"
+  })
+}
+
+test "a hotel whose player has left keeps the plan of its last closed round" with scenarios {
+  with_server(() => {
+    class = class_in_play()
+    _ = class.bo.put("{class.path}/rounds/1/plan", flat(100))
+    _ = class.close(1)
+    _ = class.bo.put("{class.path}/rounds/2/plan", flat(200))
+    expect class.bo.delete("/me").status() == 204
+    wait(1m)
+    expect stored_rows("plans").is_empty()
+
+    _ = class.close(2)
+    expect class.ann.get("{class.path}/rounds/2").text_at("hotels.1.prices.0") == "100.00"
   })
 }
 
