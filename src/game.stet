@@ -64,6 +64,9 @@ pub fn Game.hotel_of(self, member: Str) -> Size? {
 pub fn Hotel.is_managed_by(self, member: Str) -> Bool { @manager is some(id) and id == member }
 
 pub fn Game.has_member(self, member: Str) -> Bool {
+  claim result
+    == (member == @trainer or any hotel in @hotels { hotel.manager is some(id) and id == member })
+
   member == @trainer or @hotel_of(member) is not none
 }
 
@@ -136,6 +139,14 @@ pub fn Game.closed_rounds(self) -> Size {
 
 // Returns none once the game has finished.
 pub fn Game.next_stage(self) -> Stage? {
+  // A game starts with no round closed, gains one at each closing, and finishes after its last.
+  claim (result is none) == (@stage is :finished)
+  claim if @closed_rounds() < @setup.rounds and result is some(stage) {
+    closed = Game { ..self, stage }.closed_rounds()
+    closed == (if @stage is :open(round) { round } else { 0 })
+      and (stage is :finished) == (closed == @setup.rounds)
+  }
+
   match @stage {
     :lobby => :open(1)
     :open(round) => if round < @setup.rounds { :open(round + 1) } else { :finished }

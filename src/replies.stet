@@ -4,6 +4,7 @@ import error
 import json { Json }
 import server/http { SignedIn }
 import ./access { Viewer }
+import ./closing { Closing }
 import ./game { Refusal, Rooms, Round, Seed, Setup }
 import ./money { Compensation }
 import ./plan { Plan }
@@ -94,7 +95,17 @@ pub fn round_results(state: State, caller: SignedIn<Text>, id: Str, round: Round
 }
 
 pub fn final_report(state: State, caller: SignedIn<Text>, id: Str) -> Report {
-  claim if succeeds { state.saved_game(id)?.stage is some(:finished) }
+  claim succeeds
+    == (state.saved_game(id) is some(game)
+      and game.stage is :finished
+      and game.has_member(caller.id))
+
+  // It's the report of this game, from all of its rounds.
+  claim if succeeds {
+    state.saved_game(id) is some(game) and any closings: List<Closing> {
+      state.are_closings(closings, id, game.setup.rounds) and result == report.of(game, closings)
+    }
+  }
 
   viewer = access.viewer_for(state, caller, id)
   if viewer.game.stage is not :finished { fail Refusal.not_finished.to_error() }
