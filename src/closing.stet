@@ -77,9 +77,7 @@ fn count_refused(hotel_count: Size, denials: [Denial]) -> List<Refused> {
   claim every hotel, refused in result { refused.counts(hotel, denials) }
 
   var counts = List.filled(hotel_count, Refused {})
-  for at, denial in denials {
-    invariant every hotel, refused in counts { refused.counts(hotel, denials[..at]) }
-
+  for denial in denials {
     edit refused = counts[denial.hotel]
     match denial.obstacle {
       :min_stay => refused.min_stay += 1

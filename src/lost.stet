@@ -56,16 +56,7 @@ fn near_misses(
   claim result.sorted((a, b) => a.wanted.price > b.wanted.price)
 
   var misses = List<NearMiss>()
-  for at, Denial { traveler, hotel, obstacle } in denials {
-    invariant every miss: NearMiss {
-      misses.count(it => it == miss)
-        == if is_long_sale(miss.wanted, round, plans, crowd) {
-          denials[..at].count(it => it == miss.denial())
-        } else {
-          0
-        }
-    }
-
+  for Denial { traveler, hotel, obstacle } in denials {
     :one_room_short(night) = obstacle else continue
     Traveler { stay, cancels_in, .. } = crowd[traveler]
     if stay.nights < long_stay_nights or cancels_in is not none { continue }

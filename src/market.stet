@@ -142,10 +142,6 @@ fn choose(
         and denials[(old denials).size + i].hotel == best_first[i].hotel
     }
 
-    invariant every i in (old denials).size..denials.size {
-      denials[i].traveler == at and is_real_denial(denials[i], town, traveler)
-    }
-
     invariant every i: Size {
       every h: Size {
         tries(denials, i, h)
@@ -250,17 +246,6 @@ pub fn sell(
     }
 
     invariant every booking in sales.bookings { booking.traveler < at }
-    invariant every booking in sales.bookings {
-      then = town.at_turn(sales.bookings, booking.traveler)
-      then.can_book(booking.hotel, crowd[booking.traveler])
-        and then.has_none_better(booking.hotel, crowd[booking.traveler])
-    }
-
-    invariant every i in 0..at {
-      then = town.at_turn(sales.bookings, i)
-      sales.bookings.any(it => it.traveler == i)
-        or every liking in crowd[i].likings { not then.can_book(liking.hotel, crowd[i]) }
-    }
 
     invariant every denial in sales.denials {
       denial.traveler < at
@@ -271,19 +256,7 @@ pub fn sell(
         )
     }
 
-    invariant every i in 0..at {
-      has_each_denial(sales.denials, town.at_turn(sales.bookings, i), i, crowd[i])
-    }
-
-    invariant every i, each in crowd {
-      every h: Size {
-        tries(sales.denials, i, h)
-          <= if i < at { each.likings.count(it => it.hotel == h) } else { 0 }
-      }
-    }
-
     spec before = sales.bookings
-    prove before.filter(it => it.traveler < at) == before
     hotel = choose(
       traveler,
       at,
