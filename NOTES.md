@@ -13,6 +13,9 @@ SPEC.md is a brief, so these were decided without the owner.
   was too cheap if the whole booking that held it was worth less than the stay that it kept out.
 - **Does a minimum stay apply to arrivals, or to everyone who stays that night?** To everyone, so
   that it can protect a busy night.
+- **Should a trainer be allowed a seed that's easy to guess?** For now, yes. A player who has this
+  program could try small seeds until one gives the rounds that they've seen, and then know who will
+  come and cancel. A trainer who leaves the seed out gets a random one of up to 15 digits.
 
 ## Rules that must always hold
 1. A traveler gets every night of their stay at one hotel, or nothing.
@@ -24,14 +27,16 @@ SPEC.md is a brief, so these were decided without the owner.
 6. My final earnings are my room income minus the listed costs of overbooking, to the cent, and I
    never pay for turning a guest away while I had a room for them.
 7. A round closes once, and its results never change.
+8. I'm never shown the seed, or a cancellation before it happens.
+9. The report has every hotel once, and each lost booking in it is one that I really lost.
 
 ## Other rules that a user would notice
 - A hotel that seals nothing keeps its last plan. Its first is 150 a night, with no minimum stay and
   no overbooking.
 - A plan is replaced whole, so leaving out `min_stays` or `overbook` resets it.
 - Lowering the overbooking cancels no booking. It only stops further sales of that night.
-- A trainer can't play in their own game, because they know the seed. Players are never shown the
-  seed, so the trainer can use it again for another class.
+- A trainer can't play in their own game, because they know the seed. They can use it again for
+  another class.
 - A player can't tell whether a rival has sealed a plan, and the trainer can't read one before its
   round closes.
 - Hotel names in a game must differ by more than case or spacing. The same seed, setup, names and

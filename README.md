@@ -76,26 +76,69 @@ overbooking is at most 200 rooms a night, and a trainer may keep 200 games.
 
 ## What's proved, and what's only tested
 
-Proved:
-- Each booking that a closing makes is for its traveler's whole stay at one hotel, at the sum of that
-  hotel's sealed prices, within their budget and the minimum stay. Nobody books twice. That
-  travelers do book, and take the best offer, is only tested, against a slow version.
+The proofs are about calls that return, so they don't rule out a request that panics. They take the
+store's library at its word, and stop short of sign-in and of reading and writing JSON.
+
+**Sealing and closing** (src/play.stet, src/state.stet). Proved:
+- Any player can seal while the round is open. That replaces their plan for that round, and changes
+  nothing else in the game, so there's no record of who sealed when.
+- The trainer can close the open round. What's saved depends only on the setup, the earlier
+  closings and each hotel's last plan. A hotel that sealed nothing keeps the plan that it had.
+- No route saves a closing with any other plans, ends a round without its closing, or edits or
+  removes a closing while its game exists. So a saved booking keeps its stay and its price.
+- While a game exists, no route lets anyone but its player change a plan, or seal one outside its
+  round. Only the trainer moves a game on, one stage at a time, and its setup never changes.
+
+The last two are also checked on every write. The limit of 200 games is only checked there. That
+the order of joining changes nothing is only tested.
+
+**Booking** (src/market.stet, src/closing.stet). Proved:
+- Each booking is for its traveler's whole stay at one hotel, at the sum of that hotel's sealed
+  prices, within their budget and the minimum stay. Nobody books twice.
+- Every traveler considers every hotel. Whoever can book when their turn comes does, and no hotel
+  that they could book was a better deal. Which hotel wins a tie is only tested.
 - A closing sells no night beyond the hotel's rooms plus its overbooking.
-- A closing uses no clock and no randomness beyond the seed, and uses each plan that it's handed.
-  That it's handed each player's last plan, whatever the order of sealing, is only tested.
-- No route edits or removes a saved closing while its game exists, so a saved booking keeps its
-  stay and its price.
+- A booking is canceled in the round in which its traveler cancels, and stands until then.
+- Each refusal that's counted happened, for the reason given, and is counted once. None is left out
+  where the hotel was a better deal than what the traveler got.
+
+**The report** (src/festival.stet, src/report.stet). Proved:
+- It covers all of the game's rounds, and has each hotel exactly once, with its own accounts,
+  refusals and lost bookings, in order of earnings.
 - Every guest who hasn't canceled either stays or is turned away. No night has more guests than
-  rooms, and a guest is only turned away if one of their nights is full.
-- In the report, earnings are the agreed prices of the guests who stayed, minus the listed costs,
-  and each cost is the compensation times the guest's nights. Writing it as JSON is only tested.
+  rooms, and a guest is only turned away if the hotel is full of guests who were due to check in
+  before them. A hotel that isn't overbooked turns nobody away.
+- Earnings are the agreed prices of the guests who stayed, minus the listed costs. The list has just
+  the guests who were turned away, and each cost is the compensation times that guest's nights.
 
-Checked by the compiler: routes can look inside a saved row only through src/access.stet, and only
-the closing route can have it open other players' plans.
+**Lost bookings** (src/lost.stet, src/closing.stet). Proved:
+- Each is a long stay that wouldn't have been canceled, and is listed once for its hotel. When its
+  traveler shopped they had no better deal, that hotel was one room short on that night alone, and
+  the booking that's blamed had a room there on that night.
+- The blamed booking was worth less, was the cheapest one not yet blamed, and isn't blamed again.
+- Such a stay is only left out if every cheaper booking on the night is blamed in an earlier round,
+  or for a stay that's worth at least as much. This doesn't cover a hotel that only tied for the
+  best deal.
 
-Checked on every write: only its player changes a plan, and seals it only while its round is open.
-Only the trainer moves a game on, one stage at a time, and its setup never changes.
+**Secrets** (src/privacy.stet). It's proved that no reply to a GET, not even a refusal, depends on:
+- Someone else's plan for a round, until a closing has opened it. The trainer can tell whether
+  there is one, but not what's in it.
+- The seed or the code, unless the caller is the trainer, beyond what the closed rounds show. For
+  `GET /games` this covers each game that's shown, and not which games those are.
+- A cancellation that's still to come. It's only tested that this can't show through a later
+  round's sales.
 
-Only tested: what each caller is shown, the make-up of the crowd, the order of check-in, ranks,
-refusals, lost bookings, races and crashes. test/run.py plays and audits the largest games through
-the built server, where a closing or a report took under 0.1 s.
+It's also proved that a round's results have a hotel's `books` only for its player and the trainer,
+until the game ends.
+
+These proofs cover the routes that privacy.stet lists, trust each handler to pass on the real
+caller, and say nothing of timing. That replies to writes keep plans and the seed secret is only
+tested, by playing the server twice with different secrets.
+
+Checked by the compiler: routes can look inside a saved row only through src/access.stet. Only a
+closing can have it open other players' plans, and only a closing or the final report gets to know
+who will cancel.
+
+Also only tested: the make-up of the crowd, the figures in a round's `books`, races and crashes.
+test/run.py plays and audits the largest games through the built server, where a closing or a
+report took under 0.1 s.
