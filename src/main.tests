@@ -399,6 +399,19 @@ test "a hotel whose player has left keeps the plan of its last closed round" wit
   })
 }
 
+test "a plan doesn't count in a closing that comes straight after its player has left"
+    with scenarios {
+  with_server(() => {
+    class = class_in_play()
+    round = "{class.path}/rounds/1"
+    _ = class.bo.put("{round}/plan", flat(7))
+    statuses = simulate(only: [], () => [class.bo.delete("/me").status(), class.close(1).status()])
+
+    expect statuses == [204, 200]
+    expect class.ann.get(round).text_at("hotels.1.prices.0") == "150.00"
+  })
+}
+
 test "when a plan and two closings race, the round closes once, with the plan if it was accepted"
     with scenarios {
   with_server(() => {
