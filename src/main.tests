@@ -412,6 +412,48 @@ test "a plan doesn't count in a closing that comes straight after its player has
   })
 }
 
+// How far each of some games has got: 0 is the lobby, and any other number is the open round.
+type Progress = Int where 0 <= it <= 2
+type Progresses = List<Progress> where 1 <= it.size <= 3
+
+// Plays a game of Ann and Bo's that far, and returns its path. Bo's price is the round's number.
+fn play_until(progress: Progress, tess: TestClient, ann: TestClient, bo: TestClient) -> Text {
+  made = tess.post("/games", `{"title":"May","rooms":1,"rounds":2}`)
+  path = "/games/{made.text_at("id")}"
+  _ = open_hotel(ann, made.text_at("code"), "Alder")
+  _ = open_hotel(bo, made.text_at("code"), "Birch")
+  for round in 1..=progress {
+    _ = tess.post(if round == 1 { "{path}/start" } else { "{path}/rounds/{round - 1}/close" }, "")
+    expect bo.put("{path}/rounds/{round}/plan", flat(round)).status() == 200
+  }
+
+  path
+}
+
+test "from the moment that a player's account is deleted, every game goes on without them" (
+  games: Progresses,
+) with scenarios {
+  with_server(() => {
+    (tess, ann, bo) = (sign_up("tess"), sign_up("ann"), sign_up("bo"))
+    paths = games.map(progress => play_until(progress, tess, ann, bo))
+    moves = simulate(only: [], () => {
+      expect bo.delete("/me").status() == 204
+      tasks.map_index(games.size, i => {
+        tess.post(paths[i] + if games[i] == 0 { "/start" } else { "/rounds/{games[i]}/close" }, "")
+      })
+    })
+
+    for i, progress in games {
+      if progress == 0 {
+        expect is_refused(moves[i], "too_few_hotels")
+      } else {
+        price = ann.get("{paths[i]}/rounds/{progress}").text_at("hotels.1.prices.0")
+        expect price == if progress == 1 { "150.00" } else { "1.00" }
+      }
+    }
+  })
+}
+
 test "when a plan and two closings race, the round closes once, with the plan if it was accepted"
     with scenarios {
   with_server(() => {
