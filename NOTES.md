@@ -46,6 +46,6 @@ SPEC.md is a brief, so these were decided without the owner.
 - Several hotels can each list the same traveler as a lost booking. A `shortfall` compares two
   bookings alone, so their sum is not a promise of what better prices would have earned.
 - Hotels with equal earnings share a rank, and earnings can be negative.
-- Deleting a trainer's account deletes their games. Deleting a player's takes their hotel out of a
-  game that hasn't started. In one that has, the hotel goes on under the plan of its last closed
-  round.
+- Deleting a trainer's account deletes their games, a moment later. Deleting a player's takes their
+  hotel out of a game that hasn't started. In one that has, the hotel goes on under the plan of its
+  last closed round. That's done at once in the player's 400 newest games, and soon after in others.

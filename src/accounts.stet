@@ -7,6 +7,9 @@ import server/verbs { Verbs }
 import ./access
 import ./state { database, State }
 
+// Other writers wait for a change, so one should edit at most 10,000 rows. Leaving a game edits 21.
+const max_games_left_at_once = 400
+
 pub fn add_routes(edit router: http.Router<Text>) {
   router.write("POST /logout", log_out)
 
@@ -20,8 +23,21 @@ pub fn add_routes(edit router: http.Router<Text>) {
   members.on_removed(edit router, database, remove_member)
 }
 
-// Deletes the games that a removed member ran, and takes them out of those that they played in. The
-// library calls it as that member.
+// Takes the member out of the games that they play in, newest first. `remove_member` does any that
+// are too many for one change.
+fn give_up_hotels(edit state: State, tx: Tx) {
+  claim if succeeds { has_only_lost(old state, state, tx.user_id) }
+
+  played = state.games.all_with_key(it => it.player, tx.user_id)
+  for id in played.reversed().limit(max_games_left_at_once).keys() {
+    invariant has_only_lost(old state, state, tx.user_id)
+
+    leave_game(edit state, tx, id)
+  }
+}
+
+// Deletes the games that a removed member ran, and takes them out of any that they're still in. The
+// library calls it as that member, soon after the account has gone.
 fn remove_member(edit state: State, edit tx: Tx, _member_id: Str) {
   for id in state.games.all_with_key(it => it.member, tx.user_id).keys() {
     invariant has_only_lost(old state, state, tx.user_id)
@@ -92,5 +108,12 @@ fn log_out(caller: SignedIn<Text>, request: Request) -> Response {
 // Ten minutes after logging in, a member has to send their password to do this.
 fn leave(caller: SignedIn<Text>, request: Request) -> Response {
   password = account.password_if_sent(request)
-  members.delete_account(request, caller, password, database, password_grace: 600s)
+  members.confirm_caller(request, caller, password, database, grace: 600s)
+
+  // The hotels go with the account, or a game could start or a round close with one still in play.
+  database.write(request, caller, (state, tx) => {
+    give_up_hotels(edit state, tx)
+    members.remove_account(edit tx, tx.user_id, members.as_self(), database)
+    http.empty(204)
+  })
 }

@@ -10,6 +10,7 @@ import ./plan { Plan, house_plan }
 pub data GameIndexes {
   code: store.Index<Text>,
   trainer: store.Index<Text>,
+  player: store.Index<Text>,
   member: store.Index<Text>,  // the trainer and each player
 }
 
@@ -20,7 +21,9 @@ pub GameIndexes is store.Indexes<Text, Private<Game>> {
     @trainer.add(game.trainer)
     @member.add(game.trainer)
     for hotel in game.hotels {
-      if hotel.manager is some(manager) { @member.add(manager) }
+      manager = hotel.manager else continue
+      @player.add(manager)
+      @member.add(manager)
     }
   }
 }

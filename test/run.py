@@ -86,6 +86,23 @@ def audit(trainer, path, rounds):
     return report
 
 
+def leave_many_games(trainers, player):
+    """Deletes a player who is in more games than the deletion's own change takes them out of."""
+    games = []
+    for at in range(401):
+        trainer = trainers[at % len(trainers)]
+        game = call(trainer, "POST", "/games", {"title": "Lobby"})
+        call(player, "POST", "/hotels", {"code": game["code"], "name": "Alder"})
+        games.append((trainer, "GET", f"/games/{game['id']}"))
+
+    call(player, "DELETE", "/me")
+    assert not any(call(*game)["hotels"] for game in games[1:])
+    deadline = time.monotonic() + 30
+    while call(*games[0])["hotels"]:
+        assert time.monotonic() < deadline
+        time.sleep(0.05)
+
+
 def main():
     server = start()
     try:
@@ -105,6 +122,7 @@ def main():
         server = start()
         assert call(players[0], "GET", f"{path}/report") == report
         call(trainer, "DELETE", path)
+        leave_many_games(players[:3], sign_up("leaver"))
 
         server.terminate()
         assert server.wait(30) == 0
