@@ -121,6 +121,21 @@ test "players join by the code, and see neither it nor the seed" with scenarios 
   })
 }
 
+test "a hotel can't take a name that reads the same as a rival's, or that can't be seen"
+    with scenarios {
+  with_server(() => {
+    Class { code, tess, .. } = class_in_lobby()
+    (cy, di) = (sign_up("cy"), sign_up("di"))
+    expect open_hotel(cy, code, "Cedar Inn").status() == 201
+    for name in ["Cedar  Inn", "CedarInn", "Cedar\u{a0}Inn", "Cedar Inn\u{200b}"] {
+      expect is_refused(open_hotel(di, code, name), "name_taken")
+    }
+
+    expect open_hotel(di, code, "\u{200b}").status() == 400
+    expect tess.post("/games", `{"title":"\u200b"}`).status() == 400
+  })
+}
+
 test "a game lists the week's events, and the share of the crowd that each draws" with scenarios {
   with_server(() => {
     Class { path, ann, .. } = class_in_lobby()
