@@ -14,10 +14,22 @@ pub type Seed = Int where 0 <= it < seed_count
 
 pub type Name = Text where is_name(it), "must be 1 to 80 printable characters, and not blank"
 
+// A name that someone chooses. `Name` can't ask this much, or some saved games couldn't be read.
+pub type NewName = Name where not visible_part(it).is_empty(), "must have a visible character"
+
 fn is_name(text: Str) -> Bool {
   text.char_count() <= 80
     and not unicode.trim(text).is_empty()
     and not text.char_list().any(char => char.is_unsafe_to_print())
+}
+
+fn visible_part(text: Str) -> Text {
+  unicode.split_where(text, char => char.is_space() or unicode.is_default_ignorable(char)).join("")
+}
+
+// Whether two names differ only in case, spacing or invisible characters.
+fn read_the_same(a: Str, b: Str) -> Bool {
+  unicode.name_key(visible_part(a)) == unicode.name_key(visible_part(b))
 }
 
 // What the trainer chooses when they make a game. Every hotel has the same number of rooms.
@@ -70,7 +82,7 @@ pub fn Game.has_member(self, member: Str) -> Bool {
   member == @trainer or @hotel_of(member) is not none
 }
 
-pub fn Game.join(edit self, member: Str, take name: Name) {
+pub fn Game.join(edit self, member: Str, take name: NewName) {
   claim self == Game { ..old self, hotels: @hotels }
   claim if succeeds { member != @trainer and @stage is :lobby }
   claim @hotels.filter(it => not it.is_managed_by(member))
@@ -80,10 +92,9 @@ pub fn Game.join(edit self, member: Str, take name: Name) {
   if @hotel_of(member) is not none { fail Refusal.already_playing }
   if @stage is not :lobby { fail Refusal.already_started }
   if @hotels.size >= max_hotels { fail Refusal.town_is_full }
+  if @hotels.any(hotel => read_the_same(hotel.name, name)) { fail Refusal.name_taken }
 
   key = unicode.name_key(name)
-  if @hotels.any(hotel => unicode.name_key(hotel.name) == key) { fail Refusal.name_taken }
-
   at = @hotels.count(hotel => unicode.name_key(hotel.name) < key)
   @hotels.insert(at, Hotel { name, manager: member })
 }

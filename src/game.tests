@@ -61,5 +61,5 @@ test "two hotels' names clash just when they have the same letters" (_seed: Seed
 }
 
 test "a name has to show something" (_seed: Seed) {
-  expect Name.of(draw_spelling("")) is none and Name.of(draw_spelling("a")) is not none
+  expect NewName.of(draw_spelling("")) is none and NewName.of(draw_spelling("a")) is not none
 }

@@ -5,7 +5,7 @@ import server/http { Created, Reply, Request, Response, SignedIn }
 import server/private_rows { Private }
 import server/verbs { Verbs }
 import ./access
-import ./game { Game, Name, Rooms, Round, Seed, Setup }
+import ./game { Game, NewName, Rooms, Round, Seed, Setup }
 import ./money { Compensation }
 import ./replies { GameList, GameView, PageSize }
 import ./state { database }
@@ -20,7 +20,7 @@ pub fn add_routes(edit router: http.Router<Text>) {
 }
 
 data NewGame is Json {
-  title: Name,
+  title: NewName,
   rooms: Rooms = 20,
   rounds: Round = 6,
   compensation: Compensation = 200,
@@ -57,7 +57,7 @@ fn delete(caller: SignedIn<Text>, request: Request, id: Str) -> Response {
   })
 }
 
-data NewHotel is Json { code: Text, name: Name }
+data NewHotel is Json { code: Text, name: NewName }
 
 fn join(caller: SignedIn<Text>, request: Request, new: NewHotel) -> Response {
   database.write(request, caller, (state, tx) => {
