@@ -129,7 +129,8 @@ the order of joining changes nothing is only tested.
   round's sales.
 
 It's also proved that a round's results have a hotel's `books` only for its player and the trainer,
-until the game ends.
+until the game ends, and that they hold that hotel's own plan, bookings, cancellations and refusals,
+and nothing of a rival's (src/results.stet).
 
 These proofs cover the routes that privacy.stet lists, trust each handler to pass on the real
 caller, and say nothing of timing. That replies to writes keep plans and the seed secret is only
@@ -139,6 +140,6 @@ Checked by the compiler: routes can look inside a saved row only through src/acc
 closing can have it open other players' plans, and only a closing or the final report gets to know
 who will cancel.
 
-Also only tested: the make-up of the crowd, the figures in a round's `books`, races and crashes.
+Also only tested: the make-up of the crowd, hotels' names, deleting an account, races and crashes.
 test/run.py plays and audits the largest games through the built server, where a closing or a
 report took under 0.1 s.

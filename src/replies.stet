@@ -88,6 +88,8 @@ pub fn own_plan(state: State, caller: SignedIn<Text>, id: Str, round: Round) -> 
 }
 
 pub fn round_results(state: State, caller: SignedIn<Text>, id: Str, round: Round) -> Results {
+  claim if succeeds { result.round == round }
+
   viewer = access.viewer_for(state, caller, id)
   closings = access.known_closings(state, viewer)
   if round > closings.size { fail error.not_found("that round hasn't closed") }
