@@ -136,9 +136,9 @@ These proofs cover the routes that privacy.stet lists, trust each handler to pas
 caller, and say nothing of timing. That replies to writes keep plans and the seed secret is only
 tested, by playing the server twice with different secrets.
 
-Checked by the compiler: routes can look inside a saved row only through src/access.stet. Only a
-closing can have it open other players' plans, and only a closing or the final report gets to know
-who will cancel.
+Checked by the compiler: routes can look inside a saved row only through src/access.stet, and a GET
+can read a game only through a reply that src/main.stet lists. Only a closing can open other
+players' plans or draw a crowd, and only a closing or the final report gets to know who will cancel.
 
 Also only tested: the make-up of the crowd, hotels' names, deleting an account, races and crashes.
 test/run.py plays and audits the largest games through the built server, where a closing or a

@@ -12,6 +12,7 @@ import server/private_rows
 import server/saved_state
 import ./access
 import ./accounts
+import ./crowd
 import ./lobby
 import ./play
 import ./privacy
@@ -33,6 +34,19 @@ claim never uses access.open_plans except [play.close]
 
 // Who will cancel is only known to a closing, and to the report once the game has finished.
 claim never uses access.closings except [play.close, access.known_closings, replies.final_report]
+claim never uses crowd.for_round except [play.close]
+
+// Outside a change, a game is only read by the replies that privacy.stet proves keep its secrets.
+// Add a new one there before you list it here.
+claim never uses access.viewer_for except [
+  replies.one_game,
+  replies.own_plan,
+  replies.round_results,
+  replies.final_report,
+]
+
+claim never uses access.page_of_games except [replies.games]
+claim never uses access.game_with_code except [lobby.join]
 
 fn add_routes(edit router: http.Router<Text>) {
   accounts.add_routes(edit router)
