@@ -43,6 +43,18 @@ test "it's no loss if the night earned as much, or the stay had another obstacle
   expect losses_to([wants(5, 1), wants(3, 4)], plan: fussy) == []
 }
 
+test "a hotel that only tied loses the stay if it would have won the tie" {
+  (plans, first) = ([house_plan, house_plan], each(0, 1))
+  var undecided = wants(3, 4)
+  undecided.likings = [Liking { hotel: first, premium: 0 }, Liking { hotel: 1 - first, premium: 0 }]
+  travelers = [wants(5, 1), undecided]
+
+  sales = market.sell(1, 1, plans, [], travelers)
+  expect sales.bookings.map(it => it.hotel) == [0, 1]
+  found = find(1, plans, travelers, sales.denials, sales.bookings, [])
+  expect found.map(loss => loss.wanted.hotel) == if first == 0 { [0] } else { [] }
+}
+
 // This goes back to the moment that each lost traveler shopped, and lets them shop again without
 // the booking that was blamed.
 test "without the cheap booking, the lost traveler would have booked that hotel" (seed: Seed) {

@@ -64,6 +64,14 @@ test "a game is made once for each idempotency key, and survives a crash" with s
   })
 }
 
+test "a game that isn't given a seed gets a large one of its own" with scenarios {
+  with_server(() => {
+    tess = sign_up("tess")
+    seeds = List.filled_by(8, _ => tess.post("/games", `{"title":"May"}`).int_at("seed"))
+    expect Set.of(seeds).size == 8 and seeds.any(seed => seed >= 100_000_000_000_000)
+  })
+}
+
 test "a game with an impossible setup is refused" with scenarios {
   with_server(() => {
     tess = sign_up("tess")
