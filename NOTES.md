@@ -13,9 +13,18 @@ SPEC.md is a brief, so these were decided without the owner.
   was too cheap if the whole booking that held it was worth less than the stay that it kept out.
 - **Does a minimum stay apply to arrivals, or to everyone who stays that night?** To everyone, so
   that it can protect a busy night.
-- **Should a trainer be allowed a seed that's easy to guess?** For now, yes. A player who has this
-  program could try small seeds until one gives the rounds that they've seen, and then know who will
-  come and cancel. A trainer who leaves the seed out gets a random one of up to 15 digits.
+- **Should a trainer be allowed a seed that's easy to guess?** For now, yes, and README.md warns
+  against it. With this program, one hotel's first-round bookings give away a seed such as 20270109
+  in about two seconds, and with it who will come and cancel. The alternative is to accept no seed,
+  and let a trainer replay one of their own games, whose seed is random.
+- **Should a sale that was later canceled be blamed for a lost booking?** For now, yes, since it
+  did keep that stay out. The report doesn't mark it, and its `shortfall` is as if the guest had
+  paid. That's about one lost booking in seven. The report could mark those, or leave them out.
+- **May anyone who signs up be a trainer?** For now, yes, so a stranger can stop every class. All
+  games are kept in memory for good. The largest takes 2.5 MB, so one trainer's 200 take 500 MB, and
+  an address may open 600 accounts an hour. Once memory is full, nobody can seal or close a round.
+  Until that's decided, keep the server on the chain's own network. The alternative is for an admin
+  to name the trainers. Keeping closings on disk would only put off the limit.
 
 ## Rules that must always hold
 1. A traveler gets every night of their stay at one hotel, or nothing.

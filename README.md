@@ -19,7 +19,7 @@ field() { python3 -c "import json, sys; print(json.load(sys.stdin)['$1'])"; }
 join() { curl -s 127.0.0.1:8080/join -d "name=$1&password=a+long+password" | field token; }
 
 tess=$(join tess) ann=$(join ann) bo=$(join bo)
-game=/games/$(api $tess POST /games '{"title": "May", "rooms": 5, "rounds": 1, "seed": 3}' | field id)
+game=/games/$(api $tess POST /games '{"title": "May", "rooms": 5, "rounds": 1}' | field id)
 code=$(api $tess GET $game | field code)
 api $ann POST /hotels '{"code": "'$code'", "name": "Alder"}'
 api $bo POST /hotels '{"code": "'$code'", "name": "Birch"}'
@@ -54,7 +54,11 @@ api $ann GET $game/report
 
 A plan's `prices`, `min_stays` and `overbook` each have seven values, from Monday to Sunday. Only
 `prices` is required. An error is `{"error": code, "message": text}`, and someone else's game is a
-404. A write that repeats an `idempotency-key` header gets its first response.
+404. A write to a game that repeats an `idempotency-key` header gets its first response. From ten
+minutes after logging in, `DELETE /me` needs the `password`.
+
+Leave `seed` out, or reuse one that the server drew. A player can find a small number or a date
+from their own bookings, and then knows who will come and who will cancel.
 
 A game has 2 to 20 hotels, 1 to 200 rooms in each, and 1 to 20 rounds. A price is 0.01 to 100,000,
 overbooking is at most 200 rooms a night, and a trainer may keep 200 games.
@@ -117,8 +121,8 @@ the order of joining changes nothing is only tested.
   the booking that's blamed had a room there on that night.
 - The blamed booking was worth less, was the cheapest one not yet blamed, and isn't blamed again.
 - Such a stay is only left out if every cheaper booking on the night is blamed in an earlier round,
-  or for a stay that's worth at least as much. This doesn't cover a hotel that only tied for the
-  best deal.
+  or for a stay that's worth at least as much. For a hotel that just tied for the best deal,
+  that's only tested.
 
 **Secrets** (src/privacy.stet). It's proved that no reply to a GET, not even a refusal, depends on:
 - Someone else's plan for a round, until a closing has opened it. The trainer can tell whether
@@ -140,6 +144,8 @@ Checked by the compiler: routes can look inside a saved row only through src/acc
 can read a game only through a reply that src/main.stet lists. Only a closing can open other
 players' plans or draw a crowd, and only a closing or the final report gets to know who will cancel.
 
-Also only tested: the make-up of the crowd, hotels' names, deleting an account, races and crashes.
+Also only tested: the make-up of the crowd, the default seed, hotels' names, that a player's hotels
+go at the same time as their account, races and crashes.
+
 test/run.py plays and audits the largest games through the built server, where a closing or a
 report took under 0.1 s.
