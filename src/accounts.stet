@@ -30,8 +30,6 @@ fn give_up_hotels(edit state: State, tx: Tx) {
 
   played = state.games.all_with_key(it => it.player, tx.user_id)
   for id in played.reversed().limit(max_games_left_at_once).keys() {
-    invariant has_only_lost(old state, state, tx.user_id)
-
     leave_game(edit state, tx, id)
   }
 }

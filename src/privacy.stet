@@ -99,6 +99,8 @@ pub fn seed_changes_no_reply(
   // These two routes read the most, so the proof is steadier if it takes them apart.
   prove if get is :round_results(_, _) { identical(before, after) }
   prove if get is :final_report(_) { identical(before, after) }
+
+  // The others then follow one at a time.
   prove identical(before, after) by { cases get }
   proof_only(identical(before, after))
 }
