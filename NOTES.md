@@ -1,30 +1,10 @@
 # Notes
 
 ## Open questions about the spec
-SPEC.md is a brief, so these were decided without the owner.
-
-- **Who closes a round?** The trainer who made the game. A round doesn't close by itself when the
-  last plan is in, since the last player to seal would then decide when the others stop revising.
-- **Who are the "guests turned away"?** The report gives both meanings: guests who had a booking
-  and found no room, and travelers whose booking was refused. Only the first kind costs money.
-- **What does overbooking cost?** A guest who is turned away pays nothing, and the hotel pays them
-  the game's compensation for each night that they had booked.
-- **When is a stay "long", and a night sold "too cheaply"?** A stay is long from two nights. A night
-  was too cheap if the whole booking that held it was worth less than the stay that it kept out.
-- **Does a minimum stay apply to arrivals, or to everyone who stays that night?** To everyone, so
-  that it can protect a busy night.
-- **Should a trainer be allowed a seed that's easy to guess?** For now, yes, and README.md warns
-  against it. With this program, one hotel's first-round bookings give away a seed such as 20270109
-  in about two seconds, and with it who will come and cancel. The alternative is to accept no seed,
-  and let a trainer replay one of their own games, whose seed is random.
-- **Should a sale that was later canceled be blamed for a lost booking?** For now, yes, since it
-  did keep that stay out. The report doesn't mark it, and its `shortfall` is as if the guest had
-  paid. That's about one lost booking in seven. The report could mark those, or leave them out.
-- **May anyone who signs up be a trainer?** For now, yes, so a stranger can stop every class. All
-  games are kept in memory for good. The largest takes 2.5 MB, so one trainer's 200 take 500 MB, and
-  an address may open 600 accounts an hour. Once memory is full, nobody can seal or close a round.
-  Until that's decided, keep the server on the chain's own network. The alternative is for an admin
-  to name the trainers. Keeping closings on disk would only put off the limit.
+- **Should a new admin end the old one's rights?** For now, no. Starting the server with a new
+  `ADMIN_NAME` adds an admin, and an earlier one stays until they delete their own account. That's
+  enough if a password is lost, but not if it's stolen. The alternative is for only the newest to
+  be the admin.
 
 ## Rules that must always hold
 1. A traveler gets every night of their stay at one hotel, or nothing.
@@ -38,8 +18,28 @@ SPEC.md is a brief, so these were decided without the owner.
 7. A round closes once, and its results never change.
 8. I'm never shown the seed, or a cancellation before it happens.
 9. The report has every hotel once, and each lost booking in it is one that I really lost.
+10. Nobody makes a game unless they're the admin or are appointed at that moment, and only the admin
+    changes who's appointed. An appointment goes with its account.
+11. Being the admin, or appointed, gives me no view of anyone else's game, plan or seed, and no
+    power over them.
+12. A lost booking's `sold_outcome` agrees with my books: it's `"canceled"` just when a round lists
+    that guest as canceled, and `"turned_away"` just when my accounts list them as turned away.
 
 ## Other rules that a user would notice
+- Being appointed only matters for making a game. Whoever made one can run it, read it and delete
+  it, even if their appointment has been withdrawn or they never had one.
+- A member who isn't appointed gets `not_appointed` even for a game whose setup is impossible.
+- Appointing or withdrawing any admin gets 409. Appointments outlast the admin who made them.
+- Only the trainer who made a game closes its rounds. A round doesn't close by itself when the last
+  plan is in, since the last player to seal would then decide when the others stop revising.
+- The report counts both the guests who had a booking and found no room, and the travelers whose
+  booking was refused. Only the first kind costs money.
+- A guest who is turned away pays nothing, and the hotel pays them the game's compensation for each
+  night that they had booked.
+- A stay is long from two nights. A night was sold too cheaply if the whole booking that held it was
+  worth less than the stay that it kept out, even if its guest later canceled or was turned away.
+- A minimum stay binds everyone who stays that night, and not just those who arrive on it.
+- A trainer may choose any seed, even one that's easy to guess.
 - A hotel that seals nothing keeps its last plan. Its first is 150 a night, with no minimum stay and
   no overbooking.
 - A plan is replaced whole, so leaving out `min_stays` or `overbook` resets it.
