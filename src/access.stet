@@ -8,9 +8,24 @@ import server/store
 import ./closing { Closing }
 import ./game { Game, Round }
 import ./plan { Plan }
-import ./state { GameIndexes, State }
+import ./state { GameIndexes, State, admin_role }
 
 pub type Games = store.Table<Text, Private<Game>, store.InMemory, GameIndexes>
+
+// Returns the id of the member whom the admin wants to appoint or withdraw. Nobody else learns
+// whether the name exists.
+pub fn appointee(tx: Tx, name: Str) -> Text {
+  if tx.role < admin_role {
+    fail error.forbidden("only the admin can do that", code: "not_admin")
+  }
+
+  member = error.found(tx.members.any_by_name(name))
+  if member.role >= admin_role {
+    fail error.conflict("the admin can always make games", code: "is_admin")
+  }
+
+  member.id
+}
 
 // Someone who takes part in a game, along with that game as it's saved.
 pub check Viewer { pub readonly game: Game, reader: Reader, member: Text }

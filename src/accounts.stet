@@ -34,14 +34,16 @@ fn give_up_hotels(edit state: State, tx: Tx) {
   }
 }
 
-// Deletes the games that a removed member ran, and takes them out of any that they're still in. The
-// library calls it as that member, soon after the account has gone.
+// Deletes a removed member's appointment and the games that they ran, and takes them out of any
+// that they're still in. The library calls it as that member, soon after the account has gone.
 fn remove_member(edit state: State, edit tx: Tx, _member_id: Str) {
   for id in state.games.all_with_key(it => it.member, tx.user_id).keys() {
     invariant has_only_lost(old state, state, tx.user_id)
 
     leave_game(edit state, tx, id)
   }
+
+  state.appointments.remove(tx.user_id)
 }
 
 fn leave_game(edit state: State, tx: Tx, id: Str) {

@@ -18,7 +18,8 @@ import ./play
 import ./privacy
 import ./replies
 import ./rounds
-import ./state { database }
+import ./state { admin_role, database }
+import ./trainers
 
 // A saved game can only be read for someone who takes part in it or has its code, or by the
 // store's rules. A sealed plan can only be read for its player, or to close its round.
@@ -50,6 +51,7 @@ claim never uses access.game_with_code except [lobby.join]
 
 fn add_routes(edit router: http.Router<Text>) {
   accounts.add_routes(edit router)
+  trainers.add_routes(edit router)
   lobby.add_routes(edit router)
   rounds.add_routes(edit router)
   router.health("/healthz", () => true)
@@ -60,6 +62,7 @@ fn sign_in(request: http.SignInRequest) -> auth.SignIn<Text> {
 }
 
 // HOSTS lists the names that the server answers to, and DATA is the folder for its data.
+// ADMIN_NAME and ADMIN_PASSWORD add an admin, unless that name has been used.
 fn main() {
   system.private_file_modes()  // so that this machine's other users can't read what it saves
   host = settings.host("HOST") else "127.0.0.1"
@@ -73,6 +76,8 @@ fn main() {
   // Check the settings first, since opening the data may upgrade it, and that can't be undone.
   http_config.validate(host)
   with saved_state.Store = database.open() {
+    members.add_admin_from_env("ADMIN_NAME", "ADMIN_PASSWORD", database, admin_role)
+
     // Up to four cores serve requests. They share what's provided above, and each has its own
     // copy of anything that's created inside this call.
     cores.each(config.core_count(port), _ => {

@@ -9,7 +9,9 @@ import server/scenarios {
 import server/two_worlds
 import ./money { Money }
 
-fn with_server(scenario: fn()) { scenarios.run(main, scenario) }
+fn with_server(scenario: fn()) {
+  scenarios.run(main, settings: ["ADMIN_NAME=admin", "ADMIN_PASSWORD=admin password"], scenario)
+}
 
 fn sign_up(name: Str) -> TestClient {
   as_user(name).with_login(anonymous().post("/join", "name={name}&password={name}+password", :form))
@@ -49,6 +51,90 @@ fn Class.close(self, round: Int) -> Reply { @tess.post("{@path}/rounds/{round}/c
 
 fn is_refused(reply: Reply, code: Str) -> Bool {
   reply.status() == 409 and reply.text_at("error") == code
+}
+
+test "only the admin appoints a member, or withdraws that" with scenarios {
+  with_server(() => {
+    (admin, tess, ann) = (log_in("admin"), sign_up("tess"), sign_up("ann"))
+    for _ in 0..2 { expect admin.put("/trainers/TESS", "").status() == 204 }
+
+    for method in ["PUT", "DELETE"] {
+      for name in ["ann", "tess", "admin", "nobody"] {
+        for member in [tess, ann] {
+          expect member.call(method, "/trainers/{name}", "").status() == 403
+        }
+      }
+
+      expect anonymous().call(method, "/trainers/ann", "").status() == 401
+      expect admin.call(method, "/trainers/nobody", "").status() == 404
+      expect is_refused(admin.call(method, "/trainers/Admin", ""), "is_admin")
+    }
+
+    expect admin.delete("/trainers/ann").status() == 204 and stored_rows("appointments").size == 1
+    for _ in 0..2 { expect admin.delete("/trainers/tess").status() == 204 }
+    expect stored_rows("appointments").is_empty()
+  })
+}
+
+test "the admin finds a member by just the spellings that they can log in by" with scenarios {
+  with_server(() => {
+    admin = log_in("admin")
+    for (name, spellings) in [
+      ("tess@example.com", ["Tess@Example.com", " tess@example.com ", "tess"]),
+      ("Émile Roy", ["e\u{301}mile roy", "Emile Roy", "Émile  Roy"]),
+      ("a%b?c#", ["A%B?C#", "\u{3000}a%b?c#", "a%b?c#\u{a0}"]),
+    ] {
+      login = json.object().put("name", name).put("password", "a long password").finish()
+      expect anonymous().post("/join", login).status() == 200
+      for spelling in spellings {
+        typed = json.object().put("name", spelling).put("password", "a long password").finish()
+        logs_in = anonymous().post("/login", typed).status() == 200
+        expect admin.put("/trainers/{spelling.percent_encode()}", "").status()
+          == if logs_in { 204 } else { 404 }
+      }
+    }
+
+    expect stored_rows("appointments").size == 3
+  })
+}
+
+test "a member who has the name in ADMIN_NAME doesn't become the admin" with scenarios {
+  with_server(() => {
+    (ann, _) = (sign_up("ann"), sign_up("tess"))
+    start(["ADMIN_NAME=ann", "ADMIN_PASSWORD=ann password"])
+    for client in [ann, log_in("ann")] { expect client.put("/trainers/tess", "").status() == 403 }
+    expect log_in("admin").put("/trainers/tess", "").status() == 204
+  })
+}
+
+test "a lost admin is replaced by starting with a new name" with scenarios {
+  with_server(() => {
+    _ = sign_up("tess")
+    expect log_in("admin").put("/trainers/tess", "").status() == 204
+    start(["ADMIN_PASSWORD=another password"])
+    expect anonymous().post("/login", "name=admin&password=another+password", :form).status() == 401
+
+    start(["ADMIN_NAME=root", "ADMIN_PASSWORD=root password"])
+    root = log_in("root")
+    expect is_refused(root.delete("/trainers/admin"), "is_admin")
+    expect log_in("admin").delete("/me").status() == 204
+    wait(1m)
+    expect stored_rows("appointments").size == 1
+    expect root.delete("/trainers/tess").status() == 204 and stored_rows("appointments").is_empty()
+  })
+}
+
+test "a deleted account leaves no appointment, even one that's made at that moment" with scenarios {
+  with_server(() => {
+    (admin, tess) = (log_in("admin"), sign_up("tess"))
+    statuses = simulate(only: [], () => tasks.map_index(2, i => {
+      if i == 0 { admin.put("/trainers/tess", "").status() } else { tess.delete("/me").status() }
+    }))
+
+    expect statuses[0] is 204 | 404 and statuses[1] == 204
+    wait(1m)
+    expect stored_rows("appointments").is_empty()
+  })
 }
 
 test "a game is made once for each idempotency key, and survives a crash" with scenarios {
@@ -620,12 +706,15 @@ fn play_small_game(title: Str, trainer: TestClient, players: [TestClient], close
 
 // The next two tests find each route by themselves, starting from what this does.
 fn set_up_customer(name: Str) -> Customer {
-  (trainer, spare) = (sign_up(name), log_in(name))
+  (admin, trainer, spare) = (log_in("admin"), sign_up(name), log_in(name))
+  _ = admin.put("/trainers/{name}", "")
   players = [sign_up("{name}1"), sign_up("{name}2")]
   for closed in 1..=2 { play_small_game(name, trainer, players, closed) }
 
   Customer {
     people: [trainer, players[0], players[1]],
+    staff: [admin],
+    staff_only: ["/trainers/*"],
     leavers: [(spare, spare.new_request("POST", "/logout", ""))],
   }
 }

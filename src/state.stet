@@ -28,6 +28,9 @@ pub GameIndexes is store.Indexes<Text, Private<Game>> {
   }
 }
 
+// The admin's leave for one member to make games.
+pub data Appointment {}
+
 pub type State {
   // By id, which is also the row's owner.
   pub games: store.Table<Text, Private<Game>, store.InMemory, GameIndexes> = store.Table(),
@@ -35,11 +38,16 @@ pub type State {
   pub plans: store.Table<(Text, Int, Text), Private<Plan>> = store.Table(),
   // By game, which is also the row's owner, and round.
   pub closings: store.Table<(Text, Int), Private<Closing>> = store.Table(),
+  // By member. There's nothing in a row to keep private.
+  pub appointments: store.Table<Text, Appointment> = store.Table(),
 }
 
 pub State is store.Tables
 
 pub const database = saved_state.Database<State>.new()
+
+// The admin's role in server/members. Every other member's is 0.
+pub const admin_role = 1
 
 const max_games_per_trainer = 200
 
@@ -47,7 +55,7 @@ pub fn State.put_game(edit self, id: Str, take game: Game) { @games.put(id, Priv
 
 pub fn State.remove_game(edit self, id: Str) {
   // A new table won't compile until it's listed here.
-  State { games: _, plans: _, closings: _ } = self
+  State { games: _, plans: _, closings: _, appointments: _ } = self
   @games.remove(id)
   _ = @plans.remove_range(:under(id))
   _ = @closings.remove_range(:under(id))
@@ -121,7 +129,17 @@ pub State is saved_state.Stored {
 
   // This runs after every change, whichever route made it. If a rule is broken, nothing is saved.
   fn rules(before: State, after: State, edit tx: Tx) {
-    State { games, plans, closings } = after  // A new table won't compile until it's listed here.
+    // A new table won't compile until it's listed here.
+    State { games, plans, closings, appointments } = after
+
+    admin_appoints = appointments.all_changes(before.appointments, (member, _, now) => {
+      tx.role >= admin_role
+        or (now is none and member == tx.user_id and tx.members.get(member) is none)
+    })
+
+    kept_admin_appoints =
+      tx.keeps_rule("only the admin changes a member's appointment", admin_appoints)
+    proved require kept_admin_appoints
 
     games_follow_rules = games.all_changes(before.games, (id, was, now) => {
       reader = private_rows.read_as(id)

@@ -5,7 +5,8 @@ import ./plan { house_plan }
 
 // Returns the first rule that `user` would break by making this edit to `before`.
 fn broken_rule(before: State, user: Str, make_edit: fn(edit State)) -> Text? {
-  var after = copy before, tx = saved_state.fake_tx(user, Moment.epoch())
+  role = if user == "admin" { admin_role } else { 0 }
+  var after = copy before, tx = saved_state.fake_tx(user, Moment.epoch(), role)
   make_edit(edit after)
   saved_state.run_rules(before, after, edit tx)
   tx.broken_rule.map(rule => "{rule.text()}")
@@ -40,6 +41,22 @@ fn state_with(take game: Game) -> State {
   var state = State {}
   state.put_game("g", game)
   state
+}
+
+fn with_tess_appointed() -> State {
+  var state = State {}
+  state.appointments.put("tess", Appointment {})
+  state
+}
+
+test "only the admin changes a member's appointment" {
+  (before, user) = (with_tess_appointed(), each("admin", "tess", "ann", ""))
+  expect allows(before, user, state => state.appointments.put("ann", Appointment {}))
+    == (user == "admin")
+
+  // These changes know of no members, so Tess is one whose account has gone.
+  expect allows(before, user, state => state.appointments.remove("tess"))
+    == (user is "admin" | "tess")
 }
 
 test "only its trainer makes or deletes a game" {
