@@ -8,17 +8,18 @@ cancels. The final report shows earnings, guests turned away, and long bookings 
 ## Run it
 
     stet build
-    tmp/main
+    ADMIN_NAME=admin ADMIN_PASSWORD='a long password' tmp/main
 
 It listens on `HOST` and `PORT` (127.0.0.1:8080), and saves its data in the folder `DATA` (data/).
-This plays a game of one round:
+On a real server, give the admin a password of your own. This plays a game of one round:
 
 ```sh
 api() { curl -s -X "$2" "127.0.0.1:8080$3" -H "Authorization: Bearer $1" ${4:+--json "$4"}; echo; }
 field() { python3 -c "import json, sys; print(json.load(sys.stdin)['$1'])"; }
-join() { curl -s 127.0.0.1:8080/join -d "name=$1&password=a+long+password" | field token; }
+token() { curl -s "127.0.0.1:8080/$1" -d "name=$2&password=a+long+password" | field token; }
 
-tess=$(join tess) ann=$(join ann) bo=$(join bo)
+admin=$(token login admin) tess=$(token join tess) ann=$(token join ann) bo=$(token join bo)
+api $admin PUT /trainers/tess
 game=/games/$(api $tess POST /games '{"title": "May", "rooms": 5, "rounds": 1}' | field id)
 code=$(api $tess GET $game | field code)
 api $ann POST /hotels '{"code": "'$code'", "name": "Alder"}'
@@ -34,13 +35,25 @@ api $ann GET $game/rounds/1
 api $ann GET $game/report
 ```
 
+## The admin
+
+Anyone may sign up and play, but only the admin and the members whom they appoint can make a game.
+Others get 403 `not_appointed`. The admin logs in like any member, and has no view of anyone else's
+game. Once the admin exists, the server can start without `ADMIN_NAME` and `ADMIN_PASSWORD`.
+
+**To replace a lost admin,** restart the server with a new password and an `ADMIN_NAME` that no
+member has and no admin has had. Any other name does nothing: it doesn't reset a password, promote a
+member or bring back an admin who deleted their account. Appointments and games stay as they are.
+The old account stays an admin too, so this doesn't shut out someone who has stolen its password.
+
 ## Routes
 
 | Route | Who | What it does |
 |-|-|-|
 | `POST /join`, `POST /login` | anyone | Takes `name` and `password`, and returns a bearer `token` |
 | `POST /logout`, `DELETE /me` | a member | Ends the session, or deletes the account |
-| `POST /games` | a member, who becomes its trainer | Takes `title`, and optionally `rooms` (20), `rounds` (6), `compensation` (200) and `seed` |
+| `PUT /trainers/:name`, `DELETE /trainers/:name` | the admin | Appoints a member, or withdraws that. Names match as at login |
+| `POST /games` | the admin or an appointed member, who becomes its trainer | Takes `title`, and optionally `rooms` (20), `rounds` (6), `compensation` (200) and `seed` |
 | `GET /games` | a member | Lists their games, newest first. Takes `limit`, and `from` with the last page's `next` |
 | `GET /games/:id` | trainer, players | Shows the stage, the hotels and the week's events. The trainer also gets the `code`, the `seed` and who has sealed |
 | `DELETE /games/:id` | trainer | Deletes the game |

@@ -12,6 +12,15 @@ import ./state { GameIndexes, State, admin_role }
 
 pub type Games = store.Table<Text, Private<Game>, store.InMemory, GameIndexes>
 
+// Being appointed only matters for making a game.
+pub fn require_appointed(state: State, tx: Tx) {
+  claim succeeds == (tx.role >= admin_role or state.appointments.row(tx.user_id) is not none)
+
+  if tx.role < admin_role and not state.appointments.has(tx.user_id) {
+    fail error.forbidden("only an appointed trainer can make a game", code: "not_appointed")
+  }
+}
+
 // Returns the id of the member whom the admin wants to appoint or withdraw. Nobody else learns
 // whether the name exists.
 pub fn appointee(tx: Tx, name: Str) -> Text {
@@ -19,6 +28,7 @@ pub fn appointee(tx: Tx, name: Str) -> Text {
     fail error.forbidden("only the admin can do that", code: "not_admin")
   }
 
+  // `by_name` would miss a name that looks like an email address, though it works at login.
   member = error.found(tx.members.any_by_name(name))
   if member.role >= admin_role {
     fail error.conflict("the admin can always make games", code: "is_admin")

@@ -27,11 +27,12 @@ data NewGame is Json {
   seed: Seed? = none,
 }
 
-fn create(caller: SignedIn<Text>, request: Request, new: NewGame) -> Response {
-  NewGame { title, rooms, rounds, compensation, .. } = new
-  setup = Setup { rooms, rounds, compensation, seed: new.seed else Random.below(game.seed_count) }
-
+fn create(caller: SignedIn<Text>, request: Request, body: http.Later<NewGame>) -> Response {
   database.write(request, caller, (state, tx) => {
+    access.require_appointed(state, tx)
+    NewGame { title, rooms, rounds, compensation, seed } = body.read()
+    setup = Setup { rooms, rounds, compensation, seed: seed else Random.below(game.seed_count) }
+
     id = tx.new_id()
     code = codec.base32(Random.bytes(10))
     state.games.insert(id, Private(id, Game { title, trainer: tx.user_id, code, setup }))

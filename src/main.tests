@@ -22,6 +22,12 @@ fn log_in(name: Str) -> TestClient {
     .with_login(anonymous().post("/login", "name={name}&password={name}+password", :form))
 }
 
+fn sign_up_trainer(name: Str) -> TestClient {
+  trainer = sign_up(name)
+  expect log_in("admin").put("/trainers/{name}", "").status() == 204
+  trainer
+}
+
 // A game as its trainer, Tess, and two players see it. Ann manages Alder, and Bo manages Birch.
 data Class { path: Text, code: Text, tess: TestClient, ann: TestClient, bo: TestClient }
 
@@ -30,7 +36,7 @@ fn open_hotel(player: TestClient, code: Str, name: Str) -> Reply {
 }
 
 fn class_in_lobby() -> Class {
-  (tess, ann, bo) = (sign_up("tess"), sign_up("ann"), sign_up("bo"))
+  (tess, ann, bo) = (sign_up_trainer("tess"), sign_up("ann"), sign_up("bo"))
   made = tess.post("/games", `{"title":"May","rooms":10,"rounds":3,"seed":987654321}`)
   code = made.text_at("code")
   expect open_hotel(bo, code, "Birch").status() == 201
@@ -137,9 +143,111 @@ test "a deleted account leaves no appointment, even one that's made at that mome
   })
 }
 
-test "a game is made once for each idempotency key, and survives a crash" with scenarios {
+// Tries to make a game. The only refusal may be for want of an appointment.
+fn makes_a_game(member: TestClient) -> Bool {
+  reply = member.post("/games", `{"title":"May"}`)
+  if reply.status() == 201 { return true }
+  expect reply.status() == 403 and reply.text_at("error") == "not_appointed"
+  false
+}
+
+test "a member can't make a game until they're appointed" with scenarios {
   with_server(() => {
     tess = sign_up("tess").with_header("idempotency-key", "k")
+    expect not makes_a_game(tess) and tess.post("/games", `{"rooms":0}`).status() == 403
+    expect tess.get("/games").int_at("games.size") == 0 and stored_rows("games").is_empty()
+
+    expect log_in("admin").put("/trainers/TESS", "").status() == 204
+    expect makes_a_game(tess)
+  })
+}
+
+test "a trainer whose appointment is withdrawn still runs, reads and deletes their game"
+    with scenarios {
+  with_server(() => {
+    class = class_in_lobby()
+    expect log_in("admin").delete("/trainers/tess").status() == 204
+    expect not makes_a_game(class.tess)
+
+    expect class.tess.post("{class.path}/start", "").status() == 200
+    for round in 1..=3 { expect class.close(round).status() == 200 }
+    expect class.tess.get(class.path).int_at("seed") == 987654321
+    expect class.tess.get("{class.path}/report").status() == 200
+    expect class.tess.delete(class.path).status() == 204
+  })
+}
+
+test "to the admin or another trainer, someone else's game doesn't exist" with scenarios {
+  with_server(() => {
+    class = class_in_play()
+    _ = class.close(1)
+    for outsider in [log_in("admin"), sign_up_trainer("tom")] {
+      expect outsider.get("/games").int_at("games.size") == 0
+      for (method, rest, body) in [
+        ("GET", "", ""),
+        ("GET", "/rounds/1", ""),
+        ("GET", "/rounds/2/plan", ""),
+        ("GET", "/report", ""),
+        ("PUT", "/rounds/2/plan", flat(1)),
+        ("POST", "/start", ""),
+        ("POST", "/rounds/2/close", ""),
+        ("DELETE", "", ""),
+      ] {
+        expect outsider.call(method, "{class.path}{rest}", body).status() == 404
+      }
+    }
+  })
+}
+
+test "in someone else's game, the admin is a player like any other" with scenarios {
+  with_server(() => {
+    (class, admin) = (class_in_lobby(), log_in("admin"))
+    joined = open_hotel(admin, class.code, "Cedar")
+    expect joined.status() == 201 and not joined.contains("987654321")
+    expect admin.post("{class.path}/start", "").status() == 403
+    _ = class.tess.post("{class.path}/start", "")
+    expect admin.post("{class.path}/rounds/1/close", "").status() == 403
+    expect admin.delete(class.path).status() == 403
+  })
+}
+
+test "an appointment survives a restart with neither setting, and goes with its account"
+    with scenarios {
+  with_server(() => {
+    (tess, bob) = (sign_up_trainer("tess"), sign_up_trainer("bob"))
+    expect log_in("admin").delete("/trainers/tess").status() == 204
+    kill()
+    start(["ADMIN_NAME=", "ADMIN_PASSWORD="])
+    expect makes_a_game(bob) and makes_a_game(log_in("admin")) and not makes_a_game(tess)
+
+    expect bob.delete("/me").status() == 204
+    expect not makes_a_game(sign_up("bob"))
+  })
+}
+
+test "a server that has never had an admin starts, and lets nobody make a game" with scenarios {
+  scenarios.run(main, () => {
+    first = sign_up("admin")
+    expect not makes_a_game(first) and first.put("/trainers/admin", "").status() == 403
+  })
+}
+
+test "a game that races a withdrawal is saved just if it's accepted, and none is made after"
+    with scenarios {
+  with_server(() => {
+    (admin, tess) = (log_in("admin"), sign_up_trainer("tess"))
+    made = simulate(only: [], () => tasks.map_index(3, i => {
+      if i == 0 { expect admin.delete("/trainers/tess").status() == 204 }
+      makes_a_game(tess)
+    }))
+
+    expect not made[0] and stored_rows("games").size == made.count(it => it)
+  })
+}
+
+test "a game is made once for each idempotency key, and survives a crash" with scenarios {
+  with_server(() => {
+    tess = sign_up_trainer("tess").with_header("idempotency-key", "k")
     made = tess.post("/games", `{"title":"May"}`)
     expect made.status() == 201 and made.int_at("rooms") == 20 and made.int_at("rounds") == 6
 
@@ -152,7 +260,7 @@ test "a game is made once for each idempotency key, and survives a crash" with s
 
 test "a game that isn't given a seed gets a large one of its own" with scenarios {
   with_server(() => {
-    tess = sign_up("tess")
+    tess = sign_up_trainer("tess")
     seeds = List.filled_by(8, _ => tess.post("/games", `{"title":"May"}`).int_at("seed"))
     expect Set.of(seeds).size == 8 and seeds.any(seed => seed >= 100_000_000_000_000)
   })
@@ -160,7 +268,7 @@ test "a game that isn't given a seed gets a large one of its own" with scenarios
 
 test "a game with an impossible setup is refused" with scenarios {
   with_server(() => {
-    tess = sign_up("tess")
+    tess = sign_up_trainer("tess")
     for body in [
       `{"title":" "}`,
       `{"title":"a\nb"}`,
@@ -177,7 +285,7 @@ test "a game with an impossible setup is refused" with scenarios {
 
 test "a trainer pages through their games, newest first, and deletes one" with scenarios {
   with_server(() => {
-    (tess, ann) = (sign_up("tess"), sign_up("ann"))
+    (tess, ann) = (sign_up_trainer("tess"), sign_up("ann"))
     may = tess.post("/games", `{"title":"May"}`).text_at("id")
     _ = tess.post("/games", `{"title":"June"}`)
 
@@ -336,7 +444,7 @@ test "nobody else can tell what's in Ann's plan, not even the trainer" with scen
 
 test "a player can't tell which seed the trainer chose" with scenarios {
   two_worlds.run(with_server, worlds => {
-    (tess, ann, bo) = (sign_up("tess"), sign_up("ann"), sign_up("bo"))
+    (tess, ann, bo) = (sign_up_trainer("tess"), sign_up("ann"), sign_up("bo"))
     made = worlds.secretly_either(
       owner: tess,
       outsiders: [ann, bo],
@@ -406,7 +514,7 @@ fn play(tess: TestClient, joiners: [(TestClient, Text)], take_turns: fn(Str)) ->
 
 test "joining first, sealing first, waiting and revising all change nothing" with scenarios {
   with_server(() => {
-    (tess, ann, bo) = (sign_up("tess"), sign_up("ann"), sign_up("bo"))
+    (tess, ann, bo) = (sign_up_trainer("tess"), sign_up("ann"), sign_up("bo"))
     ann_first = play(tess, [(ann, "Alder"), (bo, "Birch")], plan => {
       for player in [ann, bo] { _ = player.put(plan, flat(100)) }
     })
@@ -543,7 +651,7 @@ test "from the moment that a player's account is deleted, every game goes on wit
   games: Progresses,
 ) with scenarios {
   with_server(() => {
-    (tess, ann, bo) = (sign_up("tess"), sign_up("ann"), sign_up("bo"))
+    (tess, ann, bo) = (sign_up_trainer("tess"), sign_up("ann"), sign_up("bo"))
     paths = games.map(progress => play_until(progress, tess, ann, bo))
     moves = simulate(only: [], () => {
       expect bo.delete("/me").status() == 204
@@ -706,14 +814,13 @@ fn play_small_game(title: Str, trainer: TestClient, players: [TestClient], close
 
 // The next two tests find each route by themselves, starting from what this does.
 fn set_up_customer(name: Str) -> Customer {
-  (admin, trainer, spare) = (log_in("admin"), sign_up(name), log_in(name))
-  _ = admin.put("/trainers/{name}", "")
+  (trainer, spare) = (sign_up_trainer(name), log_in(name))
   players = [sign_up("{name}1"), sign_up("{name}2")]
   for closed in 1..=2 { play_small_game(name, trainer, players, closed) }
 
   Customer {
     people: [trainer, players[0], players[1]],
-    staff: [admin],
+    staff: [log_in("admin")],
     staff_only: ["/trainers/*"],
     leavers: [(spare, spare.new_request("POST", "/logout", ""))],
   }

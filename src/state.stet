@@ -151,6 +151,14 @@ pub State is saved_state.Stored {
       tx.keeps_rule("a game changes only as its rules allow", games_follow_rules)
     proved require kept_games_follow_rules
 
+    made_by_appointed = games.all_changes(before.games, (_, was, _) => {
+      was is not none or tx.role >= admin_role or before.appointments.has(tx.user_id)
+    })
+
+    kept_made_by_appointed =
+      tx.keeps_rule("only the admin or an appointed member makes a game", made_by_appointed)
+    proved require kept_made_by_appointed
+
     plans_follow_rules = plans.all_changes(before.plans, ((id, round, player), _, now) => {
       stored = games.get(id) else return now is none
       game = stored.read(private_rows.read_as(id)) else return false

@@ -60,24 +60,39 @@ test "only the admin changes a member's appointment" {
 }
 
 test "only its trainer makes or deletes a game" {
-  for user in ["tess", "ann"] {
-    expect allows(State {}, user, state => state.put_game("g", new_game())) == (user == "tess")
+  for user in ["tess", "ann", "admin"] {
+    expect allows(with_tess_appointed(), user, state => state.put_game("g", new_game()))
+      == (user == "tess")
     expect allows(state_with(new_game()), user, state => state.games.remove("g"))
       == (user == "tess")
   }
 }
 
+test "only the admin or an appointed member makes a game" {
+  user = each("admin", "tess", "ann")
+  broken = broken_rule(with_tess_appointed(), user, state => {
+    state.put_game("g", Game { ..new_game(), trainer: user })
+  })
+
+  expect broken
+    == if user == "ann" { "only the admin or an appointed member makes a game" } else { none }
+}
+
 test "a game's row belongs to that game" {
-  expect not allows(State {}, "tess", state => state.games.put("g", Private("other", new_game())))
+  expect not allows(
+    with_tess_appointed(),
+    "tess",
+    state => state.games.put("g", Private("other", new_game())),
+  )
 }
 
 test "a game keeps its setup" {
-  expect not allows_edit(game_at(:lobby), each("tess", "ann"), game => game.setup.seed = 2)
+  expect not allows_edit(game_at(:lobby), each("tess", "ann", "admin"), game => game.setup.seed = 2)
 }
 
 test "only the trainer moves a game on, by one stage" {
   expect allows_edit(game_at(:lobby), "tess", game => game.stage = :open(1))
-  expect not allows_edit(game_at(:lobby), "ann", game => game.stage = :open(1))
+  expect not allows_edit(game_at(:lobby), each("ann", "admin"), game => game.stage = :open(1))
   expect not allows_edit(game_at(:lobby), "tess", game => game.stage = :open(2))
   expect not allows_edit(game_at(:open(1)), "tess", game => game.stage = :lobby)
 }
@@ -98,7 +113,7 @@ test "only its player changes a plan, while its round is open" {
   var playing = state_with(game_at(:open(1)))
   expect allows(playing, "ann", state => seal(edit state, 1, "ann"))
   expect not allows(playing, "ann", state => seal(edit state, 2, "ann"))
-  expect not allows(playing, each("bo", "tess"), state => seal(edit state, 1, "ann"))
+  expect not allows(playing, each("bo", "tess", "admin"), state => seal(edit state, 1, "ann"))
   expect not allows(playing, "cy", state => seal(edit state, 1, "cy"))
 
   seal(edit playing, 1, "ann")
@@ -166,9 +181,13 @@ test "a closing never changes while its game exists" {
 }
 
 test "a trainer has at most 200 games" {
-  expect allows(State {}, "tess", state => for i in 0..200 { state.put_game("{i}", new_game()) })
+  expect allows(
+    with_tess_appointed(),
+    "tess",
+    state => for i in 0..200 { state.put_game("{i}", new_game()) },
+  )
   expect not allows(
-    State {},
+    with_tess_appointed(),
     "tess",
     state => for i in 0..201 { state.put_game("{i}", new_game()) },
   )

@@ -11,10 +11,12 @@ from decimal import Decimal
 
 PORT = int(os.environ["PORT"])
 HOTELS, ROOMS, COMPENSATION = 20, 200, 100_000
+PASSWORD = "a long password"
 
 
-def start():
-    server = subprocess.Popen([os.environ["PROGRAM"]], stderr=open("server.log", "a"))
+def start(**settings):
+    env = {**os.environ, **settings}
+    server = subprocess.Popen([os.environ["PROGRAM"]], env=env, stderr=open("server.log", "a"))
     while server.poll() is None:
         try:
             socket.create_connection(("127.0.0.1", PORT)).close()
@@ -38,7 +40,7 @@ def call(token, method, path, body=None):
 
 
 def sign_up(name):
-    return call(None, "POST", "/join", {"name": name, "password": "a long password"})["token"]
+    return call(None, "POST", "/join", {"name": name, "password": PASSWORD})["token"]
 
 
 def play(trainer, players, rounds, overbook):
@@ -104,10 +106,13 @@ def leave_many_games(trainers, player):
 
 
 def main():
-    server = start()
+    server = start(ADMIN_NAME="admin", ADMIN_PASSWORD=PASSWORD)
     try:
+        admin = call(None, "POST", "/login", {"name": "admin", "password": PASSWORD})["token"]
         trainer = sign_up("trainer")
         players = [sign_up(f"player{at}") for at in range(HOTELS)]
+        for name in ["trainer", "player0", "player1"]:
+            call(admin, "PUT", f"/trainers/{name}")
 
         # One round has the largest crowd. No overbooking makes the most refusals, and full
         # overbooking the most bookings.
@@ -122,7 +127,7 @@ def main():
         server = start()
         assert call(players[0], "GET", f"{path}/report") == report
         call(trainer, "DELETE", path)
-        leave_many_games(players[:3], sign_up("leaver"))
+        leave_many_games([admin, *players[:2]], sign_up("leaver"))
 
         server.terminate()
         assert server.wait(30) == 0
