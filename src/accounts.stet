@@ -37,6 +37,8 @@ fn give_up_hotels(edit state: State, tx: Tx) {
 // Deletes a removed member's appointment and the games that they ran, and takes them out of any
 // that they're still in. The library calls it as that member, soon after the account has gone.
 fn remove_member(edit state: State, edit tx: Tx, _member_id: Str) {
+  if tx.members.get(tx.user_id) is not none { panic("the library has removed this member") }
+
   for id in state.games.all_with_key(it => it.member, tx.user_id).keys() {
     invariant has_only_lost(old state, state, tx.user_id)
 
