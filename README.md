@@ -89,7 +89,10 @@ overbooking is at most 200 rooms a night, and a trainer may keep 200 games.
   who finds no room pays nothing, and the hotel pays them `compensation` for each night booked.
 - **A lost booking** is a stay of two nights or more that would have gone to a hotel, if it had had
   one more room on one night, while a booking that was worth less held that night. Each cheap
-  booking is blamed at most once, and a traveler who would have canceled doesn't count.
+  booking is blamed at most once, and a traveler who would have canceled doesn't count. Its
+  `sold_outcome` says what became of the booking that's blamed: `"stayed"`, `"canceled"` or
+  `"turned_away"`. The hotel was only paid for the first kind, but `shortfall` compares the two
+  agreed prices, whatever happened later.
 
 ## What's proved, and what's only tested
 

@@ -1,5 +1,6 @@
 // These tests run the real server on a simulated network, disk and clock.
 import json
+import sim
 import tasks
 import server/access_test { Customer }
 import server/request_search
@@ -7,6 +8,7 @@ import server/scenarios {
   Reply, TestClient, anonymous, as_user, day, kill, start, stored_rows, wait,
 }
 import server/two_worlds
+import ./game { Seed }
 import ./money { Money }
 
 fn with_server(scenario: fn()) {
@@ -781,6 +783,81 @@ test "the report shows the long bookings that an early, cheap sale kept out" wit
     expect money_at(report, "{worst}.shortfall").units
       == 100
         * (110 * report.int_at("{worst}.wanted.nights") - 40 * report.int_at("{worst}.sold.nights"))
+  })
+}
+
+// Returns a line for each of a hotel's lost bookings.
+fn lost_by(report: Reply, name: Str) -> List<Text> {
+  lost = "{line_of(report, name)}.lost_bookings"
+  List.filled_by(report.int_at("{lost}.size"), i => {
+    fields = ["wanted.guest", "sold.guest", "shortfall", "sold_outcome"]
+    fields.map(field => report.text_at("{lost}.{i}.{field}")).join(" ")
+  })
+}
+
+test "the report says whether each blamed guest stayed, canceled or was turned away"
+    with scenarios {
+  with_server(() => {
+    (tess, ann, bob) = (sign_up_trainer("tess"), sign_up("ann"), sign_up("bob"))
+    made = tess.post("/games", `{"title":"May","rooms":2,"rounds":2,"seed":4}`)
+    path = "/games/{made.text_at("id")}"
+    _ = open_hotel(ann, made.text_at("code"), "Alder")
+    _ = open_hotel(bob, made.text_at("code"), "Birch")
+    _ = tess.post("{path}/start", "")
+    plan = json.object().put("prices", List.filled(7, 99)).put("overbook", List.filled(7, 1))
+    _ = ann.put("{path}/rounds/1/plan", plan.finish())
+    for round in 1..=2 { _ = tess.post("{path}/rounds/{round}/close", "") }
+
+    report = ann.get("{path}/report")
+    expect money_at(report, "{line_of(report, "Birch")}.accounts.earnings") == 1500
+    expect money_at(report, "{line_of(report, "Alder")}.accounts.earnings") == 788
+    expect lost_by(report, "Alder")
+      == ["2-8 1-3 396.00 stayed", "2-12 2-4 297.00 turned_away", "1-6 1-1 198.00 canceled"]
+    expect lost_by(report, "Birch") == ["1-8 1-4 600.00 stayed", "1-10 1-6 150.00 stayed"]
+  })
+}
+
+// Returns the guest at `field` in each item of a list.
+fn guests_in(reply: Reply, list: Str, field: Str) -> List<Text> {
+  List.filled_by(reply.int_at("{list}.size"), i => reply.text_at("{list}.{i}.{field}"))
+}
+
+test "what became of each blamed sale agrees with the rounds and the accounts" (seed: Seed)
+    with scenarios {
+  with_server(() => {
+    (tess, ann, bo) = (sign_up_trainer("tess"), sign_up("ann"), sign_up("bo"))
+    setup = json.object().put("title", "May").put("rooms", 4).put("rounds", 3).put("seed", seed)
+    made = tess.post("/games", setup.finish())
+    path = "/games/{made.text_at("id")}"
+    hotels = [(ann, "Alder"), (bo, "Birch")]
+    for (player, name) in hotels { _ = open_hotel(player, made.text_at("code"), name) }
+    _ = tess.post("{path}/start", "")
+
+    var canceled = List<Text>()
+    for round in 1..=3 {
+      for (player, _) in hotels {
+        plan = json.object()
+          .put("prices", List.filled(7, 40 + Sim.below(100)))
+          .put("overbook", List.filled_by(7, _ => Sim.below(4)))
+        _ = player.put("{path}/rounds/{round}/plan", plan.finish())
+      }
+
+      _ = tess.post("{path}/rounds/{round}/close", "")
+      seen = tess.get("{path}/rounds/{round}")
+      for hotel in 0..2 {
+        canceled += guests_in(seen, "hotels.{hotel}.books.canceled", "guest")
+      }
+    }
+
+    report = ann.get("{path}/report")
+    for line in ["hotels.0", "hotels.1"] {
+      turned_away = guests_in(report, "{line}.accounts.turned_away", "booking.guest")
+      for i, guest in guests_in(report, "{line}.lost_bookings", "sold.guest") {
+        outcome = report.text_at("{line}.lost_bookings.{i}.sold_outcome")
+        expect (outcome == "canceled") == canceled.has(guest)
+        expect (outcome == "turned_away") == turned_away.has(guest)
+      }
+    }
   })
 }
 

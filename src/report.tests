@@ -67,7 +67,8 @@ test "each night, a hotel turns away no more guests than it overbooked" (seed: S
   }
 
   for hotel, most in most_overbooked {
-    turned_away = settle(setup.rooms, setup.compensation, hotel, standing(closings)).turned_away
+    guests = festival.check_in(hotel, setup.rooms, standing(closings))
+    turned_away = settle(setup.compensation, hotel, guests).turned_away
     for day in Day.all {
       expect turned_away.count(guest => guest.booking.arrival == day) <= most
     }

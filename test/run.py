@@ -61,8 +61,8 @@ def play(trainer, players, rounds, overbook):
 
 
 def audit(trainer, path, rounds):
-    """Works out each hotel's earnings from the rounds' results, and compares them with the report."""
-    books, guests = {}, set()
+    """Works out each hotel's earnings and guests from the rounds' results, and checks the report."""
+    books, guests, outcomes = {}, set(), {}
     for round in range(1, rounds + 1):
         for hotel in call(trainer, "GET", f"{path}/rounds/{round}")["hotels"]:
             standing = books.setdefault(hotel["name"], {})
@@ -73,6 +73,7 @@ def audit(trainer, path, rounds):
                 standing[booking["guest"]] = booking
             for booking in hotel["books"]["canceled"]:
                 assert standing.pop(booking["guest"]) == booking
+                outcomes[booking["guest"]] = "canceled"
 
     report = call(trainer, "GET", f"{path}/report")
     assert len(report["hotels"]) == HOTELS
@@ -81,6 +82,10 @@ def audit(trainer, path, rounds):
         for guest in accounts["turned_away"]:
             assert standing.pop(guest["booking"]["guest"]) == guest["booking"]
             assert guest["cost"] == COMPENSATION * guest["booking"]["nights"]
+            outcomes[guest["booking"]["guest"]] = "turned_away"
+        outcomes.update(dict.fromkeys(standing, "stayed"))
+        for lost in hotel["lost_bookings"]:
+            assert lost["sold_outcome"] == outcomes[lost["sold"]["guest"]], lost
         income = sum(booking["price"] for booking in standing.values())
         costs = sum(guest["cost"] for guest in accounts["turned_away"])
         assert accounts["room_income"] == income and accounts["earnings"] == income - costs
