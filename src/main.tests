@@ -340,6 +340,21 @@ test "a hotel can't take a name that reads the same as a rival's, or that can't 
   })
 }
 
+test "the blank Braille character counts as a space in a name or a title" with scenarios {
+  with_server(() => {
+    (admin, ann, tess) = (log_in("admin"), sign_up("ann"), sign_up("tess"))
+    code = admin.post("/games", `{"title":"May"}`).text_at("code")
+    expect open_hotel(ann, code, "Alder").status() == 201
+    for name in ["Alder\u{2800}", "Al\u{2800}der"] {
+      expect is_refused(open_hotel(tess, code, name), "name_taken")
+    }
+
+    expect open_hotel(tess, code, "\u{2800}").status() == 400
+    expect open_hotel(tess, code, "Birch\u{2800}").status() == 201
+    expect admin.post("/games", `{"title":"\u2800"}`).status() == 400
+  })
+}
+
 test "a game lists the week's events, and the share of the crowd that each draws" with scenarios {
   with_server(() => {
     Class { path, ann, .. } = class_in_lobby()
