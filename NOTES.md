@@ -48,8 +48,9 @@
   another class.
 - A player can't tell whether a rival has sealed a plan, and the trainer can't read one before its
   round closes.
-- Hotel names in a game must differ by more than case, spacing or invisible characters. Letters that
-  only look alike, such as a Latin and a Greek B, count as different.
+- Hotel names in a game must differ by more than case, spacing or invisible characters, and a new
+  name or title has to show something. A blank, such as Braille's U+2800, counts as a space. Letters
+  that only look alike, such as a Latin and a Greek B, count as different.
 - The same seed, setup, names and plans give the same game, whoever joined first.
 - `refused` counts the travelers who preferred that hotel to what they got, and could afford it. If
   both the minimum stay and a full night stood in the way, it counts as the minimum stay.

@@ -23,9 +23,17 @@ fn is_name(text: Str) -> Bool {
     and not text.char_list().any(char => char.is_unsafe_to_print())
 }
 
-fn visible_part(text: Str) -> Text {
-  unicode.split_where(text, char => char.is_space() or unicode.is_default_ignorable(char)).join("")
+fn shows_nothing(char: Char) -> Bool {
+  // Unicode lists these neither as spaces nor as ignorable.
+  match char {
+    '\u{2800}' | '\u{13441}' | '\u{13442}' => true  // the Braille and Egyptian blanks
+    '\u{16fe4}' | '\u{1d159}' => true  // the Khitan filler, and music's null notehead
+    '\u{fff9}'..='\u{fffb}' | '\u{13430}'..='\u{1343f}' => true  // controls for layout
+    else => char.is_space() or unicode.is_default_ignorable(char)
+  }
 }
+
+fn visible_part(text: Str) -> Text { unicode.split_where(text, shows_nothing).join("") }
 
 // Whether two names differ only in case, spacing or invisible characters.
 fn read_the_same(a: Str, b: Str) -> Bool {
