@@ -99,6 +99,17 @@ overbooking is at most 200 rooms a night, and a trainer may keep 200 games.
 The proofs are about calls that return, so they don't rule out a request that panics. They take the
 store's library at its word, and stop short of sign-in and of reading and writing JSON.
 
+**Appointments** (src/state.stet, src/access.stet, src/privacy.stet). Proved:
+- No route makes a game for anyone but the admin or a member who is appointed at that moment.
+- Only the admin changes who's appointed, except that a deleted account's appointment is removed.
+- No reply to a GET depends on whether its caller is the admin, or on who's appointed. Whoever
+  doesn't take part in a game is refused every GET of it.
+- No route lets the admin or another trainer delete someone else's game, move it on, or change
+  another player's hotel or plan.
+
+All but the third are also checked on every write. Who becomes the admin, and which member a name
+finds, are only tested.
+
 **Sealing and closing** (src/play.stet, src/state.stet). Proved:
 - Any player can seal while the round is open. That replaces their plan for that round, and changes
   nothing else in the game, so there's no record of who sealed when.
@@ -131,7 +142,7 @@ the order of joining changes nothing is only tested.
 - Earnings are the agreed prices of the guests who stayed, minus the listed costs. The list has just
   the guests who were turned away, and each cost is the compensation times that guest's nights.
 
-**Lost bookings** (src/lost.stet, src/closing.stet). Proved:
+**Lost bookings** (src/lost.stet, src/closing.stet, src/report.stet). Proved:
 - Each is a long stay that wouldn't have been canceled, and is listed once for its hotel. When its
   traveler shopped they had no better deal, that hotel was one room short on that night alone, and
   the booking that's blamed had a room there on that night.
@@ -139,6 +150,10 @@ the order of joining changes nothing is only tested.
 - Such a stay is only left out if every cheaper booking on the night is blamed in an earlier round,
   or for a stay that's worth at least as much. For a hotel that just tied for the best deal,
   that's only tested.
+- Its `sold_outcome` is `"canceled"` just when that booking was canceled in one of the game's rounds,
+  and `"turned_away"` just when it's among the hotel's guests who were turned away. If it's
+  `"stayed"`, its price is in the room income. That's proved of bookings, and it's only tested that
+  a `guest` such as "2-17" names the same one in every reply.
 
 **Secrets** (src/privacy.stet). It's proved that no reply to a GET, not even a refusal, depends on:
 - Someone else's plan for a round, until a closing has opened it. The trainer can tell whether

@@ -10,7 +10,7 @@ import ./plan { Plan }
 import ./replies { GameList, GameView, PageSize }
 import ./report { Report }
 import ./results { Results }
-import ./state { State }
+import ./state { Appointment, State }
 
 // Every GET route that reads the saved data, with its inputs. Add a case for each new one.
 pub type Get =
@@ -40,6 +40,46 @@ fn reply_to(state: State, caller: SignedIn<Text>, get: Get) -> Reply {
   } catch refusal {
     :refused(refusal)
   }
+}
+
+// Whoever doesn't take part in a game is refused all of it, even if they're the admin.
+pub fn outsider_is_refused(state: State, caller: SignedIn<Text>, get: Get) -> ProofOnly<Bool>
+    fails nothing {
+  claim result
+
+  id = match get {
+    // `replies.games` claims to show only `one_game`'s replies.
+    :games(_, _) => return proof_only(true)
+    :one_game(id) | :own_plan(id, _) | :round_results(id, _) | :final_report(id) => id
+  }
+
+  spec takes_part = state.saved_game(id) is some(game) and game.has_member(caller.id)
+  reply = reply_to(state, caller, get)
+  proof_only(takes_part or reply is :refused(_))
+}
+
+// A member gets the same replies whatever their role, and whoever is appointed.
+pub fn rights_change_no_reply(
+  edit state: State,
+  caller: SignedIn<Text>,
+  with_other_role: SignedIn<Text>,
+  get: Get,
+  member: Str,
+  is_appointed: Bool,
+) -> ProofOnly<Bool> fails nothing {
+  claim result
+
+  if caller.id != with_other_role.id { return proof_only(true) }
+
+  before = reply_to(state, caller, get)
+  if is_appointed {
+    state.appointments.put(member, Appointment {})
+  } else {
+    state.appointments.remove(member)
+  }
+
+  after = reply_to(state, with_other_role, get)
+  proof_only(identical(before, after))
 }
 
 // Sealing, revising or withdrawing a plan changes no reply to anyone else. The one exception is
