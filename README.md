@@ -46,6 +46,12 @@ member has and no admin has had. Any other name does nothing: it doesn't reset a
 member or bring back an admin who deleted their account. Appointments and games stay as they are.
 The old account stays an admin too, so this doesn't shut out someone who has stolen its password.
 
+**Memory.** Games stay in memory until their trainer deletes them, or deletes their own account.
+The largest takes nearly 3 MB, so one trainer's 200 can take nearly 600 MB, and so can the admin's.
+Withdrawing an appointment frees none of that. The server's limit is `STET_MEMORY`, as in
+`STET_MEMORY=2G`, or else the container's or the machine's. Keep the games under half of it, since
+at three quarters nobody can seal a plan or close a round.
+
 ## Routes
 
 | Route | Who | What it does |
