@@ -40,6 +40,7 @@ api $ann GET $game/report
 Anyone may sign up and play, but only the admin and the members whom they appoint can make a game.
 Others get 403 `not_appointed`. The admin logs in like any member, and has no view of anyone else's
 game. Once the admin exists, the server can start without `ADMIN_NAME` and `ADMIN_PASSWORD`.
+Nothing checks whose a name is, even an email address, so ask people for theirs before you appoint.
 
 **To replace a lost admin,** restart the server with a new password and an `ADMIN_NAME` that no
 member has and no admin has had. Any other name does nothing: it doesn't reset a password, promote a
@@ -111,7 +112,7 @@ store's library at its word, and stop short of sign-in and of reading and writin
 - No reply to a GET depends on whether its caller is the admin, or on who's appointed. Whoever
   doesn't take part in a game is refused every GET of it.
 - No route lets the admin or another trainer delete someone else's game, move it on, or change
-  another player's hotel or plan.
+  another player's hotel or plan in it.
 
 All but the third are also checked on every write. Who becomes the admin, and which member a name
 finds, are only tested.
