@@ -1,10 +1,7 @@
 # Notes
 
 ## Open questions about the spec
-- **Should a new admin end the old one's rights?** For now, no. Starting the server with a new
-  `ADMIN_NAME` adds an admin, and an earlier one stays until they delete their own account. That's
-  enough if a password is lost, but not if it's stolen. The alternative is for only the newest to
-  be the admin.
+None.
 
 ## Rules that must always hold
 1. A traveler gets every night of their stay at one hotel, or nothing.
@@ -24,6 +21,11 @@
     power over them.
 12. A lost booking's `sold_outcome` agrees with my books: it's `"canceled"` just when a round lists
     that guest as canceled, and `"turned_away"` just when my accounts list them as turned away.
+13. An admin keeps their rights until they delete their own account, even if a new admin is added.
+14. A replay's report is exactly what a real game with that setup and those plans would give.
+15. A replay saves nothing, changes nothing, and shows nothing of a game that hasn't finished. Only
+    that game's trainer and players get one.
+16. In a replay, a hotel's `guests` add up to its `difference`, to the cent.
 
 ## Other rules that a user would notice
 - Being appointed only matters for making a game. Whoever made one can run it, read it and delete
@@ -60,3 +62,8 @@
 - Deleting a trainer's account deletes their games, a moment later. Deleting a player's takes their
   hotel out of a game that hasn't started. In one that has, the hotel goes on under the plan of its
   last closed round. That's done at once in the player's 400 newest games, and soon after in others.
+- A replay's 404 comes before its 409, and both come before any 400 for its body.
+- In a replay's change, `null` gets 400. It doesn't count as leaving the field out.
+- A guest who cancels does so in the replay too, so they're never among a hotel's `guests`. If the
+  compensation is 0, being turned away is worth the same as not coming.
+- A game can be replayed while another with the same seed is being played.
