@@ -46,6 +46,8 @@ Nothing checks whose a name is, even an email address, so ask people for theirs 
 member has and no admin has had. Any other name does nothing: it doesn't reset a password, promote a
 member or bring back an admin who deleted their account. Appointments and games stay as they are.
 The old account stays an admin too, so this doesn't shut out someone who has stolen its password.
+Deleting that account does: log in as it, and send `DELETE /me`. That also deletes its games.
+Appointments stay, so withdraw any that the thief made.
 
 **Memory.** Games stay in memory until their trainer deletes them, or deletes their own account.
 The largest takes nearly 3 MB, so one trainer's 200 can take nearly 600 MB, and so can the admin's.

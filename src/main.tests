@@ -153,6 +153,21 @@ fn makes_a_game(member: TestClient) -> Bool {
   false
 }
 
+test "an earlier admin keeps their rights until that account is deleted, along with its games"
+    with scenarios {
+  with_server(() => {
+    (thief, _) = (log_in("admin"), sign_up("tess"))
+    start(["ADMIN_NAME=root", "ADMIN_PASSWORD=root password"])
+    expect thief.put("/trainers/tess", "").status() == 204 and makes_a_game(thief)
+
+    expect log_in("admin").delete("/me").status() == 204
+    expect thief.delete("/trainers/tess").status() == 401
+    expect anonymous().post("/login", "name=admin&password=admin+password", :form).status() == 401
+    wait(1m)
+    expect stored_rows("games").is_empty()
+  })
+}
+
 test "a member can't make a game until they're appointed" with scenarios {
   with_server(() => {
     tess = sign_up("tess").with_header("idempotency-key", "k")
