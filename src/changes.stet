@@ -1,0 +1,65 @@
+// The choices that a replay makes differently, and the plans that come of them.
+import error
+import json { Json }
+import ./game { Game, Round }
+import ./money { Rate }
+import ./plan { Overbooking, Plan }
+import ./week { Day, Length, night_count }
+
+type Nights = List<Day> where not it.is_empty(), "can't be empty"
+type Rounds = List<Round> where not it.is_empty(), "can't be empty"
+
+// Sets the values that it gives. Without `nights` or `rounds` it's for all of them, and without
+// `hotel` it's for the caller's own.
+pub data Change {
+  price: Rate? = none,
+  min_stay: Length? = none,
+  overbook: Overbooking? = none,
+  nights: Nights? = none,
+  rounds: Rounds? = none,
+  hotel: Text? = none,
+}
+  where price is not none or min_stay is not none or overbook is not none,
+    "needs a price, a min_stay or an overbook"
+
+pub Change is Json { null_is_none = false }
+
+type ChangeList = List<Change> where it.size <= 200, "can have at most 200 changes"
+
+pub data Changes is Json { changes: ChangeList }
+
+// Returns the position of the hotel that this is for. `own` is that of the caller's.
+fn Change.hotel_in(self, game: Game, own: Size?) -> Size {
+  name = @hotel else return error.check_field("hotel", own, "is needed, since you have none")
+  error.check_field("hotel", game.hotels.find_where(it => it.name == name), "isn't in this game")
+}
+
+// Returns each hotel's changes, in the order that they were given.
+pub fn by_hotel(changes: [Change], game: Game, own: Size?) -> List<List<Change>> {
+  var grouped = List.filled(game.hotels.size, List<Change>())
+  for change in changes {
+    if change.rounds is some(rounds) and rounds.any(round => round > game.setup.rounds) {
+      fail error.bad_request("a change names a round that this game doesn't have")
+    }
+
+    grouped[change.hotel_in(game, own)].push(change)
+  }
+
+  grouped
+}
+
+// Returns the plan that a hotel's changes make of the one that it really had in this round.
+pub fn applied(changes: [Change], round: Round, real: Plan) -> Plan {
+  var plan = real
+  for change in changes {
+    if change.rounds is some(rounds) and not rounds.has(round) { continue }
+    for night in 0..night_count {
+      if change.nights is some(nights) and not nights.has(Day.all[night]) { continue }
+      if change.price is some(price) { plan.prices[night] = price }
+      if change.min_stay is some(min_stay) { plan.min_stays[night] = min_stay }
+      if change.overbook is some(overbook) { plan.overbook[night] = overbook }
+    }
+  }
+
+  plan
+}
