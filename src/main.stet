@@ -33,9 +33,16 @@ claim never uses private_rows.read_as except [
 
 claim never uses access.open_plans except [play.close]
 
-// Who will cancel is only known to a closing, and to the report once the game has finished.
-claim never uses access.closings except [play.close, access.known_closings, replies.final_report]
-claim never uses crowd.for_round except [play.close]
+// Who will cancel is only known to a closing, and to the report and a replay once the game has
+// finished.
+claim never uses access.closings except [
+  play.close,
+  access.known_closings,
+  replies.final_report,
+  replies.replayed_report,
+]
+
+claim never uses crowd.for_round except [play.close, replies.replayed_report]
 
 // Outside a change, a game is only read by the replies that privacy.stet proves keep its secrets.
 // Add a new one there before you list it here.
@@ -44,6 +51,7 @@ claim never uses access.viewer_for except [
   replies.own_plan,
   replies.round_results,
   replies.final_report,
+  replies.replayed_report,
 ]
 
 claim never uses access.page_of_games except [replies.games]

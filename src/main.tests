@@ -206,6 +206,7 @@ test "to the admin or another trainer, someone else's game doesn't exist" with s
         ("GET", "/rounds/2/plan", ""),
         ("GET", "/report", ""),
         ("PUT", "/rounds/2/plan", flat(1)),
+        ("POST", "/replay", `{"changes":[]}`),
         ("POST", "/start", ""),
         ("POST", "/rounds/2/close", ""),
         ("DELETE", "", ""),
@@ -891,6 +892,217 @@ test "what became of each blamed sale agrees with the rounds and the accounts" (
   })
 }
 
+// Tess's game of two rooms and two rounds, with round 1 open.
+fn small_class(tess: TestClient, ann: TestClient, bo: TestClient) -> Class {
+  made = tess.post("/games", `{"title":"May","rooms":2,"rounds":2,"seed":4}`)
+  (path, code) = ("/games/{made.text_at("id")}", made.text_at("code"))
+  _ = open_hotel(ann, code, "Alder")
+  _ = open_hotel(bo, code, "Birch")
+  expect tess.post("{path}/start", "").status() == 200
+  Class { path, code, tess, ann, bo }
+}
+
+// Ann's plan for round 1 is the only one that's ever sealed.
+fn class_to_replay(closed: Int = 2) -> Class {
+  class = small_class(sign_up_trainer("tess"), sign_up("ann"), sign_up("bo"))
+  plan = json.object().put("prices", List.filled(7, 99)).put("overbook", List.filled(7, 1))
+  expect class.ann.put("{class.path}/rounds/1/plan", plan.finish()).status() == 200
+  for round in 1..=closed { expect class.close(round).status() == 200 }
+  class
+}
+
+// `listed` has the changes, with commas between them.
+fn Class.replay(self, caller: TestClient, listed: Str) -> Reply {
+  caller.post("{@path}/replay", `{"changes":[` + listed + "]}")
+}
+
+// Returns each hotel's name, earnings and difference.
+fn earned(replay: Reply) -> List<Text> {
+  ["hotels.0", "hotels.1"].map(line => {
+    fields = ["name", "accounts.earnings", "difference"]
+    fields.map(field => replay.text_at("{line}.{field}")).join(" ")
+  })
+}
+
+// Whether the replay is this report, apart from the fields that it adds.
+fn has_report(replay: Reply, report: Reply) -> Bool {
+  hotels = report.int_at("hotels.size")
+  replay.int_at("hotels.size") == hotels
+    and List.filled_by(hotels, at => "hotels.{at}").all(line => {
+      replay.json_at(line).starts_with(report.json_at(line).trim_suffix("}") + `,"real_rank":`)
+    })
+}
+
+fn ranks_of(replay: Reply, name: Str) -> (Int, Int, Money) {
+  line = line_of(replay, name)
+  (
+    replay.int_at("{line}.rank"),
+    replay.int_at("{line}.real_rank"),
+    money_at(replay, "{line}.real_earnings"),
+  )
+}
+
+test "only those in a game can replay it, and only once it has finished" with scenarios {
+  with_server(() => {
+    (class, admin) = (class_to_replay(closed: 1), log_in("admin"))
+    for listed in ["", `{"hotel":"Cedar","price":100}`, `{"price":0}`, "}"] {
+      for member in [class.ann, class.tess] {
+        expect is_refused(class.replay(member, listed), "not_finished")
+      }
+
+      expect class.replay(admin, listed).status() == 404
+    }
+
+    _ = class.close(2)
+    no_game = admin.post("/games/none/replay", `{"changes":[]}`)
+    for listed in ["", `{"hotel":"Cedar","price":100}`, `{"price":0}`, "}"] {
+      refused = class.replay(admin, listed)
+      expect refused.status() == 404 and refused.body == no_game.body
+    }
+
+    expect class.replay(anonymous(), "").status() == 401
+  })
+}
+
+test "a replay with no changes has the real report" with scenarios {
+  with_server(() => {
+    class = class_to_replay()
+    same = class.replay(class.bo, "")
+    expect same.status() == 200 and has_report(same, class.bo.get("{class.path}/report"))
+    expect earned(same) == ["Birch 1500.00 0.00", "Alder 788.00 0.00"]
+    expect ranks_of(same, "Birch") == (1, 1, 1500) and ranks_of(same, "Alder") == (2, 2, 788)
+  })
+}
+
+test "Ann asks what a dearer Saturday would have earned, and the real game stays as it was"
+    with scenarios {
+  with_server(() => {
+    class = class_to_replay()
+    pages = ["/report", "/rounds/1", "/rounds/2"]
+    before = pages.map(page => class.ann.get(class.path + page).body)
+
+    dearer = class.replay(class.ann, `{"nights":["saturday"],"price":290}`)
+    expect earned(dearer) == ["Birch 1350.00 -150.00", "Alder 770.00 -18.00"]
+    expect money_at(dearer, "hotels.1.accounts.overbooking_cost") == 800
+    expect pages.map(page => class.ann.get(class.path + page).body) == before
+  })
+}
+
+test "a change to one round doesn't carry into another" with scenarios {
+  with_server(() => {
+    class = class_to_replay()
+    first = class.replay(class.ann, `{"rounds":[1],"overbook":0}`)
+    expect earned(first) == ["Birch 1350.00 -150.00", "Alder 889.00 101.00"]
+
+    second = class.replay(class.ann, `{"rounds":[2],"overbook":0}`)
+    expect earned(second)[1] == "Alder 592.00 -196.00"
+
+    both = class.replay(class.ann, `{"overbook":0}`)
+    expect earned(both) == ["Birch 1500.00 0.00", "Alder 693.00 -95.00"]
+  })
+}
+
+test "a later change wins, and a minimum stay can be changed too" with scenarios {
+  with_server(() => {
+    class = class_to_replay()
+    undone = class.replay(class.ann, `{"nights":["saturday"],"price":290},{"price":99}`)
+    expect earned(undone) == ["Birch 1500.00 0.00", "Alder 788.00 0.00"]
+
+    fussy = class.replay(class.ann, `{"nights":["saturday"],"min_stay":3}`)
+    expect earned(fussy)[1] == "Alder 91.00 -697.00"
+    expect fussy.json_at("hotels.1.refused") == `{"sold_out":7,"min_stay":8}`
+  })
+}
+
+test "anyone in the game may change several hotels, and gets what a real game would give"
+    with scenarios {
+  with_server(() => {
+    class = class_to_replay()
+    listed = [
+      `{"hotel":"Alder","price":150,"overbook":0}`,
+      `{"hotel":"Alder","nights":["saturday"],"price":290}`,
+      `{"hotel":"Birch","nights":["saturday"],"price":290}`,
+    ].join(",")
+    replayed = class.replay(class.tess, listed)
+    expect earned(replayed) == ["Birch 1490.00 -10.00", "Alder 1480.00 692.00"]
+    expect class.replay(class.bo, listed).body == replayed.body
+
+    again = small_class(class.tess, class.ann, class.bo)
+    for player in [again.ann, again.bo] {
+      _ = player.put("{again.path}/rounds/1/plan", `{"prices":[150,150,150,150,150,290,150]}`)
+    }
+
+    for round in 1..=2 { _ = again.close(round) }
+    expect has_report(replayed, again.tess.get("{again.path}/report"))
+  })
+}
+
+test "hotels that tie in a replay share a rank, whatever their real ones were" with scenarios {
+  with_server(() => {
+    class = class_to_replay()
+    empty = class.replay(class.bo, `{"price":1000},{"hotel":"Alder","price":1000}`)
+    expect earned(empty) == ["Alder 0.00 -788.00", "Birch 0.00 -1500.00"]
+    expect ranks_of(empty, "Alder") == (1, 2, 788) and ranks_of(empty, "Birch") == (1, 1, 1500)
+  })
+}
+
+test "an impossible replay is refused" with scenarios {
+  with_server(() => {
+    class = class_to_replay()
+    expect class.replay(class.tess, `{"price":100}`).status() == 400
+    for listed in [
+      `{"hotel":"Cedar","price":100}`,
+      `{"hotel":"alder","price":100}`,
+      `{"rounds":[3],"price":100}`,
+      `{"rounds":[0],"price":100}`,
+      `{"rounds":[],"price":100}`,
+      `{"nights":[],"price":100}`,
+      `{"nights":["Saturday"],"price":100}`,
+      `{"nights":[5],"price":100}`,
+      `{"nights":["saturday"]}`,
+      `{"price":0}`,
+      `{"price":100000.01}`,
+      `{"price":1.001}`,
+      `{"price":[100]}`,
+      `{"price":"cheap"}`,
+      `{"min_stay":"2"}`,
+      `{"min_stay":0}`,
+      `{"min_stay":8}`,
+      `{"overbook":-1}`,
+      `{"overbook":201}`,
+      `{"price":100,"min_stays":2}`,
+      `{"price":100,"overbook":null}`,
+      `{"price":100,"nights":null}`,
+      `{"price":100,"hotel":null}`,
+      `{"price":100},{}`,
+      List.filled(201, `{"price":99}`).join(","),
+    ] {
+      expect class.replay(class.ann, listed).status() == 400
+    }
+
+    for body in ["", "[]", `{}`, `{"changes":null}`, `{"changes":[],"seed":5}`] {
+      expect class.ann.post("{class.path}/replay", body).status() == 400
+    }
+
+    expect class.replay(class.ann, List.filled(200, `{"price":99}`).join(",")).status() == 200
+  })
+}
+
+test "a hotel whose player has left can be changed, after a restart" with scenarios {
+  with_server(() => {
+    class = class_to_replay()
+    expect class.bo.delete("/me").status() == 204
+    kill()
+    start([])
+    cheaper = class.replay(class.ann, `{"hotel":"Birch","price":90}`)
+    expect earned(cheaper) == ["Birch 990.00 -510.00", "Alder 390.00 -398.00"]
+
+    // Ann's sealed plan goes with her account, but it's still the one that was in force.
+    expect class.ann.delete("/me").status() == 204
+    expect class.replay(class.tess, `{"hotel":"Birch","price":90}`).body == cheaper.body
+  })
+}
+
 test "deleting a game leaves none of its rows" with scenarios {
   with_server(() => {
     class = class_in_play()
@@ -917,6 +1129,10 @@ fn play_small_game(title: Str, trainer: TestClient, players: [TestClient], close
   }
 
   _ = trainer.get("{path}/report")
+  if closed < 2 { return }
+  change = `{"hotel":"` + title + ` 1","nights":["friday"],"rounds":[1],"price":120}`
+  replayed = players[0].post("{path}/replay", `{"changes":[` + change + `,{"overbook":1}]}`)
+  expect replayed.status() == 200
 }
 
 // The next two tests find each route by themselves, starting from what this does.

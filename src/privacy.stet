@@ -1,24 +1,28 @@
 // Proves that replies don't depend on what their caller mustn't know. Each proof makes a reply,
 // changes one secret in the saved data, and makes the reply again. Nothing calls this code.
 import error
-import server/http { SignedIn }
+import server/http { Later, SignedIn }
 import server/private_rows { Private }
+import ./changes { Changes }
 import ./closing { Closing }
 import ./game { Game, Round, Seed }
 import ./lost { Loss }
 import ./plan { Plan }
+import ./replay { Replay }
 import ./replies { GameList, GameView, PageSize }
 import ./report { Report }
 import ./results { Results }
 import ./state { Appointment, State }
 
-// Every GET route that reads the saved data, with its inputs. Add a case for each new one.
+// Every GET route that reads the saved data, with its inputs. Add a case for each new one. A replay
+// counts as one, since it's only a POST for the sake of its body.
 pub type Get =
   | games(from: Text, limit: PageSize)
   | one_game(id: Text)
   | own_plan(id: Text, round: Round)
   | round_results(id: Text, round: Round)
   | final_report(id: Text)
+  | replayed_report(id: Text, body: Later<Changes>)
 
 type Reply =
   | games(GameList)
@@ -26,6 +30,7 @@ type Reply =
   | plan(Plan)
   | results(Results)
   | report(Report)
+  | replay(Replay)
   | refused(error.Error)
 
 fn reply_to(state: State, caller: SignedIn<Text>, get: Get) -> Reply {
@@ -36,6 +41,7 @@ fn reply_to(state: State, caller: SignedIn<Text>, get: Get) -> Reply {
       :own_plan(id, round) => :plan(replies.own_plan(state, caller, id, round))
       :round_results(id, round) => :results(replies.round_results(state, caller, id, round))
       :final_report(id) => :report(replies.final_report(state, caller, id))
+      :replayed_report(id, body) => :replay(replies.replayed_report(state, caller, id, body))
     }
   } catch refusal {
     :refused(refusal)
@@ -51,6 +57,7 @@ pub fn outsider_is_refused(state: State, caller: SignedIn<Text>, get: Get) -> Pr
     // `replies.games` claims to show only `one_game`'s replies.
     :games(_, _) => return proof_only(true)
     :one_game(id) | :own_plan(id, _) | :round_results(id, _) | :final_report(id) => id
+    :replayed_report(id, _) => id
   }
 
   spec takes_part = state.saved_game(id) is some(game) and game.has_member(caller.id)

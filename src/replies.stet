@@ -1,13 +1,15 @@
-// The reply to each GET, as a function of the saved data and the caller. privacy.stet proves what
-// these don't give away, so a handler should only pass its inputs on to one of them.
+// The reply to each GET and to a replay, as a function of the saved data and the caller.
+// privacy.stet proves what these don't give away, so a handler should only pass its inputs on.
 import error
 import json { Json }
 import server/http { SignedIn }
 import ./access { Viewer }
+import ./changes { Changes }
 import ./closing { Closing }
 import ./game { Refusal, Rooms, Round, Seed, Setup }
 import ./money { Compensation }
 import ./plan { Plan }
+import ./replay { Replay }
 import ./report { Report }
 import ./results { Results }
 import ./state { State }
@@ -112,4 +114,17 @@ pub fn final_report(state: State, caller: SignedIn<Text>, id: Str) -> Report {
   viewer = access.viewer_for(state, caller, id)
   if viewer.game.stage is not :finished { fail Refusal.not_finished.to_error() }
   report.of(viewer.game, access.closings(state, viewer))
+}
+
+// The body is read last, so that no refusal of it says anything about someone else's game.
+pub fn replayed_report(
+  state: State,
+  caller: SignedIn<Text>,
+  id: Str,
+  body: http.Later<Changes>,
+) -> Replay {
+  viewer = access.viewer_for(state, caller, id)
+  if viewer.game.stage is not :finished { fail Refusal.not_finished.to_error() }
+  by_hotel = changes.by_hotel(body.read().changes, viewer.game, viewer.hotel())
+  replay.of(viewer.game, access.closings(state, viewer), by_hotel)
 }

@@ -12,7 +12,7 @@ import ./week { Day, night_count }
 // The guest pays nothing, and the hotel pays them `cost`.
 data TurnedAway { booking: BookingView, cost: Money }
 
-data Accounts {
+pub data Accounts {
   earnings: Money,
   room_income: Money,
   overbooking_cost: Money,
@@ -34,7 +34,7 @@ data LostBooking {
   shortfall: Money,  // between the two agreed prices, whatever became of `sold`
 }
 
-data HotelReport {
+pub data HotelReport is Json {
   rank: Int,
   name: Text,
   accounts: Accounts,
@@ -159,7 +159,7 @@ fn lost_bookings(hotel: Size, guests: CheckIns, closings: [Closing]) -> List<Los
 }
 
 // Returns a line for each hotel, in the game's order. It isn't given the seed, so it can't show it.
-fn lines(
+pub fn lines(
   hotels: [Hotel],
   rooms: Rooms,
   compensation: Compensation,

@@ -3,9 +3,11 @@
 import server/http { Request, Response, SignedIn }
 import server/verbs { Verbs }
 import ./access
+import ./changes { Changes }
 import ./game { Round }
 import ./plan { Plan }
 import ./play
+import ./replay { Replay }
 import ./replies
 import ./report { Report }
 import ./results { Results }
@@ -17,6 +19,7 @@ pub fn add_routes(edit router: http.Router<Text>) {
   router.read("GET /games/:id/rounds/:round/plan", show_plan)
   router.read("GET /games/:id/rounds/:round", show_results)
   router.read("GET /games/:id/report", show_report)
+  router.read("POST /games/:id/replay", show_replay)
 
   // The largest game's crowd may take longer than a request is usually given.
   router.with(http.Options { cpu: 2s }, group => {
@@ -54,4 +57,13 @@ fn show_results(caller: SignedIn<Text>, request: Request, id: Str, round: Round)
 
 fn show_report(caller: SignedIn<Text>, request: Request, id: Str) -> Report {
   database.read(request, state => replies.final_report(state, caller, id))
+}
+
+fn show_replay(
+  caller: SignedIn<Text>,
+  request: Request,
+  id: Str,
+  body: http.Later<Changes>,
+) -> Replay {
+  database.read(request, state => replies.replayed_report(state, caller, id, body))
 }
