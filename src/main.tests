@@ -924,6 +924,15 @@ fn earned(replay: Reply) -> List<Text> {
   })
 }
 
+// Returns a line for each of the guests who explain a hotel's difference.
+fn explained(replay: Reply, name: Str) -> List<Text> {
+  listed = "{line_of(replay, name)}.guests"
+  List.filled_by(replay.int_at("{listed}.size"), i => {
+    fields = ["guest", "was", "now", "difference"]
+    fields.map(field => replay.text_at("{listed}.{i}.{field}")).join(" ")
+  })
+}
+
 // Whether the replay is this report, apart from the fields that it adds.
 fn has_report(replay: Reply, report: Reply) -> Bool {
   hotels = report.int_at("hotels.size")
@@ -971,6 +980,7 @@ test "a replay with no changes has the real report" with scenarios {
     expect same.status() == 200 and has_report(same, class.bo.get("{class.path}/report"))
     expect earned(same) == ["Birch 1500.00 0.00", "Alder 788.00 0.00"]
     expect ranks_of(same, "Birch") == (1, 1, 1500) and ranks_of(same, "Alder") == (2, 2, 788)
+    expect same.json_at("hotels.0.guests") == "[]" and same.json_at("hotels.1.guests") == "[]"
   })
 }
 
@@ -984,6 +994,18 @@ test "Ann asks what a dearer Saturday would have earned, and the real game stays
     dearer = class.replay(class.ann, `{"nights":["saturday"],"price":290}`)
     expect earned(dearer) == ["Birch 1350.00 -150.00", "Alder 770.00 -18.00"]
     expect money_at(dearer, "hotels.1.accounts.overbooking_cost") == 800
+    expect dearer.json_at("hotels.1.guests.0")
+      == `{"guest":"1-6","arrival":"friday","nights":3,"difference":488.00,`
+        + `"was":"rival","now":"stayed"}`
+    expect explained(dearer, "Alder") == [
+      "1-6 rival stayed 488.00",
+      "2-12 rival stayed 396.00",
+      "1-3 stayed stayed 191.00",
+      "1-2 stayed rival -198.00",
+      "2-6 unbooked turned_away -400.00",
+      "2-10 stayed rival -495.00",
+    ]
+
     expect pages.map(page => class.ann.get(class.path + page).body) == before
   })
 }
@@ -993,12 +1015,20 @@ test "a change to one round doesn't carry into another" with scenarios {
     class = class_to_replay()
     first = class.replay(class.ann, `{"rounds":[1],"overbook":0}`)
     expect earned(first) == ["Birch 1350.00 -150.00", "Alder 889.00 101.00"]
+    expect explained(first, "Alder")
+      == ["1-7 turned_away stayed 299.00", "1-3 stayed rival -198.00"]
 
     second = class.replay(class.ann, `{"rounds":[2],"overbook":0}`)
     expect earned(second)[1] == "Alder 592.00 -196.00"
 
     both = class.replay(class.ann, `{"overbook":0}`)
     expect earned(both) == ["Birch 1500.00 0.00", "Alder 693.00 -95.00"]
+    expect explained(both, "Birch") == [
+      "2-10 rival stayed 750.00",
+      "1-3 rival stayed 300.00",
+      "1-6 stayed unbooked -450.00",
+      "2-12 stayed unbooked -600.00",
+    ]
   })
 }
 
@@ -1007,6 +1037,7 @@ test "a later change wins, and a minimum stay can be changed too" with scenarios
     class = class_to_replay()
     undone = class.replay(class.ann, `{"nights":["saturday"],"price":290},{"price":99}`)
     expect earned(undone) == ["Birch 1500.00 0.00", "Alder 788.00 0.00"]
+    expect explained(undone, "Alder").is_empty() and explained(undone, "Birch").is_empty()
 
     fussy = class.replay(class.ann, `{"nights":["saturday"],"min_stay":3}`)
     expect earned(fussy)[1] == "Alder 91.00 -697.00"
@@ -1043,6 +1074,14 @@ test "hotels that tie in a replay share a rank, whatever their real ones were" w
     empty = class.replay(class.bo, `{"price":1000},{"hotel":"Alder","price":1000}`)
     expect earned(empty) == ["Alder 0.00 -788.00", "Birch 0.00 -1500.00"]
     expect ranks_of(empty, "Alder") == (1, 2, 788) and ranks_of(empty, "Birch") == (1, 1, 1500)
+    expect explained(empty, "Alder") == [
+      "1-7 turned_away unbooked 200.00",
+      "2-4 turned_away unbooked 200.00",
+      "1-2 stayed unbooked -198.00",
+      "1-3 stayed unbooked -198.00",
+      "1-5 stayed unbooked -297.00",
+      "2-10 stayed unbooked -495.00",
+    ]
   })
 }
 

@@ -2,8 +2,10 @@
 import format { Flat }
 import json { Json }
 import ./changes { Change }
-import ./closing { Closing }
+import ./closing { Closing, standing }
+import ./festival
 import ./game { Game, Setup }
+import ./guests { Arrivals, Guest }
 import ./money { Money }
 import ./report { HotelReport }
 
@@ -12,6 +14,7 @@ data HotelReplay {
   real_rank: Int,
   real_earnings: Money,
   difference: Money,  // the replayed earnings minus the real ones
+  guests: List<Guest>,
 }
 
 // The hotels are in order of their replayed earnings, as in a final report.
@@ -37,11 +40,18 @@ fn compare(game: Game, real: [Closing], replayed: [Closing]) -> List<HotelReplay
   Setup { rooms, compensation, .. } = game.setup
   was = report.lines(game.hotels, rooms, compensation, real)
   now = report.lines(game.hotels, rooms, compensation, replayed)
+  (held, held_now) = (standing(real), standing(replayed))
+  (booked, booked_now) = (guests.visitors_in(held), guests.visitors_in(held_now))
   List.filled_by(game.hotels.size, hotel => HotelReplay {
     replayed: Flat(now[hotel]),
     real_rank: was[hotel].rank,
     real_earnings: was[hotel].accounts.earnings,
     difference: now[hotel].accounts.earnings - was[hotel].accounts.earnings,
+    guests: guests.compare(
+      compensation,
+      Arrivals { here: festival.check_in(hotel, rooms, held), booked },
+      Arrivals { here: festival.check_in(hotel, rooms, held_now), booked: booked_now },
+    ),
   })
 }
 

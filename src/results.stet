@@ -11,6 +11,8 @@ import ./week { Day, Length, night_count }
 pub data BookingView is Json { guest: Text, arrival: Day, nights: Length, price: Money }
 
 // A guest is known by their round and their place in its crowd, as in "2-17".
+pub fn guest_name(round: Round, traveler: Size) -> Text { "{round}-{traveler + 1}" }
+
 pub fn booking_view(booking: Booking) -> BookingView {
   claim result.guest == "{booking.round}-{booking.traveler + 1}"
   claim Int(result.arrival) == booking.stay.arrival and result.nights == booking.stay.nights
@@ -18,7 +20,7 @@ pub fn booking_view(booking: Booking) -> BookingView {
 
   Booking { round, traveler, stay, price, .. } = booking
   BookingView {
-    guest: "{round}-{traveler + 1}",
+    guest: guest_name(round, traveler),
     arrival: Day.all[stay.arrival],
     nights: stay.nights,
     price,
