@@ -10,7 +10,7 @@ import ./results { BookingView, booking_view }
 import ./week { Day, night_count }
 
 // The guest pays nothing, and the hotel pays them `cost`.
-data TurnedAway { booking: BookingView, cost: Money }
+pub data TurnedAway { booking: BookingView, cost: Money }
 
 pub data Accounts {
   earnings: Money,
