@@ -19,11 +19,16 @@ pub fn add_routes(edit router: http.Router<Text>) {
   router.read("GET /games/:id/rounds/:round/plan", show_plan)
   router.read("GET /games/:id/rounds/:round", show_results)
   router.read("GET /games/:id/report", show_report)
-  router.read("POST /games/:id/replay", show_replay)
 
   // The largest game's crowd may take longer than a request is usually given.
   router.with(http.Options { cpu: 2s }, group => {
     group.write("POST /games/:id/rounds/:round/close", close)
+
+    // 200 changes that each name a hotel, its nights and its rounds can be more than the usual
+    // body.
+    group.with(http.Options { max_body: 1 << 20 }, roomy => {
+      roomy.read("POST /games/:id/replay", show_replay)
+    })
   })
 }
 
@@ -59,6 +64,7 @@ fn show_report(caller: SignedIn<Text>, request: Request, id: Str) -> Report {
   database.read(request, state => replies.final_report(state, caller, id))
 }
 
+// A long `read` makes way for other requests, and holds up no change.
 fn show_replay(
   caller: SignedIn<Text>,
   request: Request,

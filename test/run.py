@@ -1,5 +1,6 @@
 #!/usr/bin/env python3
-# Plays the largest games that the limits allow through the built server, and kills it part way.
+# Plays and replays the largest games that the limits allow through the built server, and kills it
+# part way.
 # The program's path is in PROGRAM, and a free port is in PORT.
 import http.client
 import json
@@ -7,11 +8,16 @@ import os
 import socket
 import subprocess
 import time
+from concurrent.futures import ThreadPoolExecutor
 from decimal import Decimal
 
 PORT = int(os.environ["PORT"])
 HOTELS, ROOMS, COMPENSATION = 20, 200, 100_000
 PASSWORD = "a long password"
+NIGHTS = ["monday", "tuesday", "wednesday", "thursday", "friday", "saturday", "sunday"]
+
+# The longest names, in characters that take twelve bytes each in a request.
+NAMES = [f"{at:02}" + "\U0001f3e8" * 78 for at in range(HOTELS)]
 
 
 def start(**settings):
@@ -26,7 +32,7 @@ def start(**settings):
     raise AssertionError("the server didn't start")
 
 
-def call(token, method, path, body=None):
+def send(token, method, path, body):
     headers = {"Content-Type": "application/json"}
     if token:
         headers["Authorization"] = f"Bearer {token}"
@@ -36,6 +42,11 @@ def call(token, method, path, body=None):
     text = response.read()
     connection.close()
     assert response.status < 300, (method, path, response.status, text)
+    return text
+
+
+def call(token, method, path, body=None):
+    text = send(token, method, path, body)
     return json.loads(text, parse_float=Decimal) if text else None
 
 
@@ -43,18 +54,22 @@ def sign_up(name):
     return call(None, "POST", "/join", {"name": name, "password": PASSWORD})["token"]
 
 
-def play(trainer, players, rounds, overbook):
-    """Plays a game at prices that fill every hotel, and returns its path."""
+def filling_price(hotel, round):
+    return 20 + hotel + round + 0.25
+
+
+def play(trainer, players, rounds, overbook, price=filling_price):
+    """Plays a game, by default at prices that fill every hotel, and returns its path."""
     setup = {"title": "Largest", "rooms": ROOMS, "rounds": rounds, "compensation": COMPENSATION}
     game = call(trainer, "POST", "/games", {**setup, "seed": 1})
     path = f"/games/{game['id']}"
     for at, player in enumerate(players):
-        call(player, "POST", "/hotels", {"code": game["code"], "name": f"Hotel {at}"})
+        call(player, "POST", "/hotels", {"code": game["code"], "name": NAMES[at]})
     call(trainer, "POST", f"{path}/start")
 
     for round in range(1, rounds + 1):
         for at, player in enumerate(players):
-            plan = {"prices": [20 + at + round + 0.25] * 7, "overbook": [overbook] * 7}
+            plan = {"prices": [price(at, round)] * 7, "overbook": [overbook] * 7}
             call(player, "PUT", f"{path}/rounds/{round}/plan", plan)
         call(trainer, "POST", f"{path}/rounds/{round}/close")
     return path
@@ -93,6 +108,62 @@ def audit(trainer, path, rounds):
     return report
 
 
+def other_price(hotel, round):
+    return 60 - hotel + (round - 1) % 10
+
+
+def most_changes(rounds, overbook):
+    """Returns 200 changes, which between them put every hotel on `other_price` in every round."""
+    numbers = [[*range(first, rounds + 1, 10)] or [1] for first in range(1, 11)]
+    return [
+        {
+            "hotel": name,
+            "nights": NIGHTS,
+            "rounds": some,
+            "price": other_price(at, some[0]),
+            "min_stay": 1,
+            "overbook": overbook,
+        }
+        for at, name in enumerate(NAMES)
+        for some in numbers
+    ]
+
+
+def audit_replay(replay, real, expected):
+    """Checks a replay against the real game's report, and that of a game with the changed plans."""
+    was = {hotel["name"]: hotel for hotel in real["hotels"]}
+    for hotel, line in zip(replay["hotels"], expected["hotels"], strict=True):
+        before, guests = was[line["name"]], hotel["guests"]
+        assert hotel == {
+            **line,
+            "real_rank": before["rank"],
+            "real_earnings": before["accounts"]["earnings"],
+            "difference": line["accounts"]["earnings"] - before["accounts"]["earnings"],
+            "guests": guests,
+        }
+        assert guests and sum(guest["difference"] for guest in guests) == hotel["difference"]
+        order = [(-guest["difference"], *map(int, guest["guest"].split("-"))) for guest in guests]
+        assert order == sorted(set(order))
+
+
+def replay_together(trainer, players, path, changes):
+    """Has every player ask for a replay at once, while another class plays. Returns that replay."""
+    game = call(trainer, "POST", "/games", {"title": "Meanwhile", "rooms": ROOMS, "rounds": 20})
+    other = f"/games/{game['id']}"
+    for at in range(2):
+        call(players[at], "POST", "/hotels", {"code": game["code"], "name": NAMES[at]})
+    call(trainer, "POST", f"{other}/start")
+
+    with ThreadPoolExecutor(HOTELS) as pool:
+        body = {"changes": changes}
+        asked = [pool.submit(send, player, "POST", f"{path}/replay", body) for player in players]
+        for round in range(1, 21):
+            call(players[0], "PUT", f"{other}/rounds/{round}/plan", {"prices": [100] * 7})
+            call(trainer, "POST", f"{other}/rounds/{round}/close")
+        (text,) = {reply.result() for reply in asked}
+    return json.loads(text, parse_float=Decimal)
+
+
 def leave_many_games(trainers, player):
     """Deletes a player who is in more games than the deletion's own change takes them out of."""
     games = []
@@ -126,6 +197,10 @@ def main():
             report = audit(trainer, path, rounds)
             turned_away = any(hotel["accounts"]["turned_away"] for hotel in report["hotels"])
             assert turned_away == (overbook > 0)
+
+            replay = replay_together(trainer, players, path, most_changes(rounds, 200 - overbook))
+            second = play(trainer, players, rounds, 200 - overbook, other_price)
+            audit_replay(replay, report, call(trainer, "GET", f"{second}/report"))
 
         server.kill()
         server.wait()
