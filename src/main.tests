@@ -5,7 +5,7 @@ import tasks
 import server/access_test { Customer }
 import server/request_search
 import server/scenarios {
-  Reply, TestClient, anonymous, as_user, day, kill, start, stored_rows, wait,
+  Reply, TestClient, anonymous, as_user, day, kill, set_disk_fault, start, stored_rows, wait,
 }
 import server/two_worlds
 import ./game { Seed }
@@ -472,6 +472,8 @@ test "nobody else can tell what's in Ann's plan, not even the trainer" with scen
       () => class.ann.put(plan, flat(99)),
       () => class.ann.put(plan, flat(101)),
     )
+
+    for outsider in [class.bo, class.tess] { _ = class.replay(outsider, "") }
   })
 }
 
@@ -490,6 +492,7 @@ test "a player can't tell which seed the trainer chose" with scenarios {
     expect open_hotel(bo, made.text_at("code"), "Birch").status() == 201
     expect tess.post("{path}/start", "").status() == 200
     expect ann.put("{path}/rounds/1/plan", flat(100)).status() == 200
+    expect ann.post("{path}/replay", `{"changes":[]}`).status() == 409
   })
 }
 
@@ -1139,6 +1142,82 @@ test "a hotel whose player has left can be changed, after a restart" with scenar
     // Ann's sealed plan goes with her account, but it's still the one that was in force.
     expect class.ann.delete("/me").status() == 204
     expect class.replay(class.tess, `{"hotel":"Birch","price":90}`).body == cheaper.body
+  })
+}
+
+test "a player's replay shows neither the seed nor the code" with scenarios {
+  with_server(() => {
+    class = class_in_play()
+    for round in 1..=3 { _ = class.close(round) }
+    seen = class.replay(class.ann, `{"price":99}`)
+    expect seen.status() == 200 and not seen.contains(class.code) and not seen.contains("987654321")
+  })
+}
+
+// `two_worlds` tries this route too, but takes minutes over a replay that works.
+test "no replay shows what's sealed or sold in the class's next game, even with the same seed"
+    with scenarios {
+  with_server(() => {
+    first = class_to_replay()
+    next = small_class(first.tess, first.ann, first.bo)
+    before = replays_of([first, next])
+    expect before.map(it => it.0) == [200, 200, 409, 409]
+
+    expect next.ann.put("{next.path}/rounds/1/plan", flat(77)).status() == 200
+    expect replays_of([first, next]) == before
+    expect next.close(1).status() == 200
+    expect replays_of([first, next]) == before
+  })
+}
+
+// Returns what Bo and Tess are sent for a replay of each game.
+fn replays_of(classes: [Class]) -> List<(Int, Text)> {
+  classes.flat_map(class => [class.bo, class.tess].map(caller => {
+    reply = class.replay(caller, `{"hotel":"Birch","price":100}`)
+    (Int(reply.status()), copy reply.body)
+  }))
+}
+
+test "a replay saves nothing, not even its idempotency key, and works on a full disk"
+    with scenarios {
+  with_server(() => {
+    class = class_to_replay()
+    tables = ["games", "plans", "closings", "appointments"]
+    before = tables.map(name => stored_rows(name))
+    set_disk_fault(:full, optional: true)  // Nothing should run into it.
+
+    ann = class.ann.with_header("idempotency-key", "k")
+    expect earned(class.replay(ann, `{"overbook":0}`))[1] == "Alder 693.00 -95.00"
+    expect earned(class.replay(ann, ""))[1] == "Alder 788.00 0.00"
+    expect tables.map(name => stored_rows(name)) == before
+  })
+}
+
+test "replays that race the last closing and a deletion are each whole, or else refused"
+    with scenarios {
+  with_server(() => {
+    class = class_to_replay(closed: 1)
+    asked = [
+      (class.ann, `{"overbook":0}`, "Alder 693.00 -95.00"),
+      (class.bo, `{"price":90}`, "Alder 390.00 -398.00"),
+    ]
+
+    _ = simulate(only: [], () => tasks.map_index(3, i => {
+      if i == 2 {
+        expect class.close(2).status() == 200 and class.tess.delete(class.path).status() == 204
+        return
+      }
+
+      (player, listed, alder) = asked[i]
+      for _ in 0..3 {
+        reply = class.replay(player, listed)
+        if reply.status() == 200 {
+          expect earned(reply)[1] == alder
+        } else {
+          expect reply.status() == 404 or is_refused(reply, "not_finished")
+        }
+      }
+    }))
   })
 }
 
