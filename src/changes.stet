@@ -4,7 +4,7 @@ import json { Json }
 import ./game { Game, Round }
 import ./money { Rate }
 import ./plan { Overbooking, Plan }
-import ./week { Day, Length, night_count }
+import ./week { Day, Length, Night, night_count }
 
 type Nights = List<Day> where not it.is_empty(), "can't be empty"
 type Rounds = List<Round> where not it.is_empty(), "can't be empty"
@@ -34,8 +34,35 @@ fn Change.hotel_in(self, game: Game, own: Size?) -> Size {
   error.check_field("hotel", game.hotels.find_where(it => it.name == name), "isn't in this game")
 }
 
+spec fn Change.is_for(self, at: Int, game: Game, own: Size?) -> Bool {
+  if @hotel is some(name) {
+    game.hotels.find_where(it => it.name == name) is some(first) and first == at
+  } else {
+    own is some(mine) and mine == at
+  }
+}
+
+spec fn Change.fits(self, game: Game, own: Size?) -> Bool {
+  has_hotel = if @hotel is some(name) {
+    game.hotels.any(it => it.name == name)
+  } else {
+    own is not none
+  }
+
+  has_hotel
+    and if @rounds is some(rounds) {
+      every round in rounds { round <= game.setup.rounds }
+    }
+}
+
 // Returns each hotel's changes, in the order that they were given.
 pub fn by_hotel(changes: [Change], game: Game, own: Size?) -> List<List<Change>> {
+  claim succeeds == every change in changes { change.fits(game, own) }
+  claim if succeeds {
+    result.size == game.hotels.size
+      and every at, found in result { found == changes.filter(it => it.is_for(at, game, own)) }
+  }
+
   var grouped = List.filled(game.hotels.size, List<Change>())
   for change in changes {
     if change.rounds is some(rounds) and rounds.any(round => round > game.setup.rounds) {
@@ -48,12 +75,40 @@ pub fn by_hotel(changes: [Change], game: Game, own: Size?) -> List<List<Change>>
   grouped
 }
 
+spec fn Change.covers(self, round: Round, night: Night) -> Bool {
+  (@rounds?.has(round) else true) and (@nights?.has(Day.all[night]) else true)
+}
+
+// Each of the night's values is that of the last change that sets it, or else the real one.
+spec fn has_last_values(
+  plan: Plan,
+  night: Night,
+  changes: [Change],
+  round: Round,
+  real: Plan,
+) -> Bool {
+  prices = changes.filter(it => it.covers(round, night) and it.price is not none)
+  min_stays = changes.filter(it => it.covers(round, night) and it.min_stay is not none)
+  overbooks = changes.filter(it => it.covers(round, night) and it.overbook is not none)
+  plan.prices[night] == (prices.last()?.price else real.prices[night])
+    and plan.min_stays[night] == (min_stays.last()?.min_stay else real.min_stays[night])
+    and plan.overbook[night] == (overbooks.last()?.overbook else real.overbook[night])
+}
+
 // Returns the plan that a hotel's changes make of the one that it really had in this round.
 pub fn applied(changes: [Change], round: Round, real: Plan) -> Plan {
+  claim every night: Night { has_last_values(result, night, changes, round, real) }
+
   var plan = real
-  for change in changes {
+  for at, change in changes {
+    invariant every night: Night { has_last_values(plan, night, changes[..at], round, real) }
+
     if change.rounds is some(rounds) and not rounds.has(round) { continue }
     for night in 0..night_count {
+      invariant every n: Night {
+        has_last_values(plan, n, changes[..at + Int(n < night)], round, real)
+      }
+
       if change.nights is some(nights) and not nights.has(Day.all[night]) { continue }
       if change.price is some(price) { plan.prices[night] = price }
       if change.min_stay is some(min_stay) { plan.min_stays[night] = min_stay }

@@ -28,19 +28,81 @@ fn visitor_of(booking: Booking) -> Visitor {
 
 pub fn visitors_in(bookings: [Booking]) -> Set<Visitor> { Set.of(bookings.map(visitor_of)) }
 
+// What a traveler is worth to the hotel that has these guests.
+spec fn Visitor.worth(self, guests: CheckIns, compensation: Compensation) -> Money {
+  guests.stayed.sum(it => if @made(it) { it.price } else { 0 })
+    - guests.turned_away.sum(it => if @made(it) { compensation * it.stay.nights } else { 0 })
+}
+
+spec fn Visitor.made(self, booking: Booking) -> Bool {
+  booking.round == @round and booking.traveler == @traveler and booking.stay == @stay
+}
+
+spec fn total_worth(guests: CheckIns, compensation: Compensation) -> Money {
+  guests.stayed.sum(it => it.price) - guests.turned_away.sum(it => compensation * it.stay.nights)
+}
+
+type Gains = Map<Visitor, Money>
+type Sign = Int where it == 1 or it == -1
+
+spec fn signed(sign: Sign, amount: Money) -> Money {
+  if sign == 1 { amount } else { -amount }
+}
+
+spec fn has_added(
+  before: Gains,
+  after: Gains,
+  sign: Sign,
+  guests: CheckIns,
+  compensation: Compensation,
+) -> Bool {
+  after.values().sum() == before.values().sum() + signed(sign, total_worth(guests, compensation))
+    and every visitor: Visitor {
+      (after.get(visitor) else 0)
+        == (before.get(visitor) else 0) + signed(sign, visitor.worth(guests, compensation))
+    }
+}
+
+// Adds each guest's worth to their gain, or with a `sign` of -1 takes it off.
+fn add_worths(edit gains: Gains, sign: Sign, guests: CheckIns, compensation: Compensation) {
+  claim has_added(old gains, gains, sign, guests, compensation)
+
+  for at, booking in guests.stayed {
+    invariant has_added(
+      old gains,
+      gains,
+      sign,
+      CheckIns { stayed: guests.stayed[..at] },
+      compensation,
+    )
+
+    gains.get_or_insert(visitor_of(booking), 0) += booking.price * sign
+  }
+
+  for at, booking in guests.turned_away {
+    invariant has_added(
+      old gains,
+      gains,
+      sign,
+      CheckIns { ..guests, turned_away: guests.turned_away[..at] },
+      compensation,
+    )
+
+    gains.get_or_insert(visitor_of(booking), 0) -= compensation * booking.stay.nights * sign
+  }
+}
+
 // Returns how much more each of a hotel's guests is worth to it in the replay. That may be 0.
-fn differences(compensation: Compensation, was: CheckIns, now: CheckIns) -> Map<Visitor, Money> {
-  var gains = Map<Visitor, Money>()
-  for it in now.stayed { gains.get_or_insert(visitor_of(it), 0) += it.price }
-  for it in was.stayed { gains.get_or_insert(visitor_of(it), 0) -= it.price }
-  for it in now.turned_away {
-    gains.get_or_insert(visitor_of(it), 0) -= compensation * it.stay.nights
+fn differences(compensation: Compensation, was: CheckIns, now: CheckIns) -> Gains {
+  claim result.values().sum() == total_worth(now, compensation) - total_worth(was, compensation)
+  claim every visitor: Visitor {
+    (result.get(visitor) else 0)
+      == visitor.worth(now, compensation) - visitor.worth(was, compensation)
   }
 
-  for it in was.turned_away {
-    gains.get_or_insert(visitor_of(it), 0) += compensation * it.stay.nights
-  }
-
+  var gains: Gains = Map()
+  add_worths(edit gains, 1, now, compensation)
+  add_worths(edit gains, -1, was, compensation)
   gains
 }
 
@@ -57,16 +119,55 @@ fn Arrivals.fates_of(self, visitors: [Visitor]) -> List<Fate> {
   })
 }
 
+// Returns the gains that aren't 0, the greatest first, and then in the order that travelers shop.
+fn in_order(gains: Gains) -> List<MapEntry<Visitor, Money>> {
+  claim result.sum(it => it.value) == gains.values().sum()
+  claim every it in result { it.value != 0 and gains.get(it.key) == it.value }
+  claim every visitor, gain in gains {
+    gain == 0 or any it in result { it.key == visitor }
+  }
+
+  claim result.sorted((a, b) => a.value > b.value)
+
+  spec all = gains.entry_list()
+  changed = gains.entry_list().filter(it => it.value != 0)
+  prove changed.sum(it => it.value) == all.sum(it => it.value)
+  prove all.sum(it => it.value) == gains.values().sum()
+  changed.sorted_by(it => (-it.value.units, it.key.round, it.key.traveler))
+}
+
+spec fn Guest.shows(
+  self,
+  visitor: Visitor,
+  compensation: Compensation,
+  was: CheckIns,
+  now: CheckIns,
+) -> Bool {
+  @guest == results.guest_name(visitor.round, visitor.traveler)
+    and Int(@arrival) == visitor.stay.arrival
+    and @nights == visitor.stay.nights
+    and @difference == visitor.worth(now, compensation) - visitor.worth(was, compensation)
+}
+
 // Returns those whose worth to a hotel differs between the two games, the greatest gain first.
 pub fn compare(compensation: Compensation, was: Arrivals, now: Arrivals) -> List<Guest> {
-  changed = differences(compensation, was.here, now.here)
-    .entry_list()
-    .filter(it => it.value != 0)
-    .sorted_by(it => (-it.value.units, it.key.round, it.key.traveler))
+  claim result.sum(it => it.difference)
+    == total_worth(now.here, compensation) - total_worth(was.here, compensation)
+  claim result.sorted((a, b) => a.difference > b.difference)
+  claim every guest in result {
+    guest.difference != 0
+      and any visitor: Visitor { guest.shows(visitor, compensation, was.here, now.here) }
+  }
 
+  claim every visitor: Visitor {
+    visitor.worth(now.here, compensation) == visitor.worth(was.here, compensation)
+      or any guest in result { guest.shows(visitor, compensation, was.here, now.here) }
+  }
+
+  changed = in_order(differences(compensation, was.here, now.here))
   visitors = changed.map(it => it.key)
   (real_fates, replayed_fates) = (was.fates_of(visitors), now.fates_of(visitors))
-  List.filled_by(changed.size, at => {
+  listed = List.filled_by(changed.size, at => {
     Visitor { round, traveler, stay } = visitors[at]
     Guest {
       guest: results.guest_name(round, traveler),
@@ -77,4 +178,11 @@ pub fn compare(compensation: Compensation, was: Arrivals, now: Arrivals) -> List
       now: replayed_fates[at],
     }
   })
+
+  prove listed.map(it => it.difference) == changed.map(it => it.value)
+  prove every at, guest in listed {
+    guest.shows(changed[at].key, compensation, was.here, now.here)
+  }
+
+  listed
 }

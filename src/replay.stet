@@ -4,9 +4,10 @@ import json { Json }
 import ./changes { Change }
 import ./closing { Closing, standing }
 import ./festival
-import ./game { Game, Setup }
+import ./game { Hotel, Rooms, Round, Setup }
 import ./guests { Arrivals, Guest }
-import ./money { Money }
+import ./money { Compensation, Money }
+import ./plan { Plan }
 import ./report { HotelReport }
 
 data HotelReplay {
@@ -20,29 +21,63 @@ data HotelReplay {
 // The hotels are in order of their replayed earnings, as in a final report.
 pub data Replay is Json { hotels: List<HotelReplay> }
 
-// Closes every round again, as a real game does. `by_hotel` has each hotel's changes. Every hotel
-// seals a plan in every round, so that a change can't carry into the next.
+// `by_hotel` has each hotel's changes. Every hotel seals a plan in every round, so that a change
+// can't carry into the next.
+fn sealed_in(round: Round, real: [Plan], by_hotel: [List<Change>]) -> List<Plan?> {
+  List.filled_by(real.size, hotel => some(changes.applied(by_hotel[hotel], round, real[hotel])))
+}
+
 fn play_again(setup: Setup, real: [Closing], by_hotel: [List<Change>]) -> List<Closing> {
+  // Each round closes just as `play.close` claims that a real one does.
+  claim result.size == real.size
+  claim every at, closed in result {
+    closed
+      == closing.close(setup, at + 1, result[..at], sealed_in(at + 1, real[at].plans, by_hotel))
+  }
+
+  claim every at, closed in result {
+    closed.plans.size == real[at].plans.size and every hotel, plan in closed.plans {
+      plan == changes.applied(by_hotel[hotel], at + 1, real[at].plans[hotel])
+    }
+  }
+
   var replayed = List<Closing>()
   for at, closed in real {
-    sealed = List.filled_by(closed.plans.size, hotel => {
-      some(changes.applied(by_hotel[hotel], at + 1, closed.plans[hotel]))
-    })
-
+    sealed = sealed_in(at + 1, closed.plans, by_hotel)
     replayed.push(closing.close(setup, at + 1, replayed, sealed))
   }
 
   replayed
 }
 
-// Returns a line for each hotel, in the game's order.
-fn compare(game: Game, real: [Closing], replayed: [Closing]) -> List<HotelReplay> {
-  Setup { rooms, compensation, .. } = game.setup
-  was = report.lines(game.hotels, rooms, compensation, real)
-  now = report.lines(game.hotels, rooms, compensation, replayed)
+// The real figures are those of the hotel with the same name.
+spec fn HotelReplay.compares_with(self, real: [HotelReport]) -> Bool {
+  now = @replayed.value
+  @difference == now.accounts.earnings - @real_earnings and any was in real {
+    was.name == now.name and @real_rank == was.rank and @real_earnings == was.accounts.earnings
+  }
+}
+
+// Returns a line for each hotel, in the game's order. It isn't given the seed, so it can't show it.
+fn compare(
+  hotels: [Hotel],
+  rooms: Rooms,
+  compensation: Compensation,
+  real: [Closing],
+  replayed: [Closing],
+) -> List<HotelReplay> {
+  claim result.map(it => it.replayed.value) == report.lines(hotels, rooms, compensation, replayed)
+  claim every line in result {
+    line.compares_with(report.lines(hotels, rooms, compensation, real))
+  }
+
+  claim every line in result { line.guests.sum(it => it.difference) == line.difference }
+
+  was = report.lines(hotels, rooms, compensation, real)
+  now = report.lines(hotels, rooms, compensation, replayed)
   (held, held_now) = (standing(real), standing(replayed))
   (booked, booked_now) = (guests.visitors_in(held), guests.visitors_in(held_now))
-  List.filled_by(game.hotels.size, hotel => HotelReplay {
+  List.filled_by(hotels.size, hotel => HotelReplay {
     replayed: Flat(now[hotel]),
     real_rank: was[hotel].rank,
     real_earnings: was[hotel].accounts.earnings,
@@ -55,7 +90,21 @@ fn compare(game: Game, real: [Closing], replayed: [Closing]) -> List<HotelReplay
   })
 }
 
-pub fn of(game: Game, real: [Closing], by_hotel: [List<Change>]) -> Replay {
-  replayed = play_again(game.setup, real, by_hotel)
-  Replay { hotels: compare(game, real, replayed).sorted_by(it => it.replayed.value.rank) }
+pub fn of(hotels: [Hotel], setup: Setup, real: [Closing], by_hotel: [List<Change>]) -> Replay {
+  // As in a final report, each hotel has exactly one line, and the best comes first.
+  claim is_permutation(
+    result.hotels.map(it => it.replayed.value),
+    report.lines(hotels, setup.rooms, setup.compensation, play_again(setup, real, by_hotel)),
+  )
+  claim result.hotels.sorted((a, b) => a.replayed.value.rank < b.replayed.value.rank)
+
+  claim every line in result.hotels {
+    line.compares_with(report.lines(hotels, setup.rooms, setup.compensation, real))
+  }
+
+  claim every line in result.hotels { line.guests.sum(it => it.difference) == line.difference }
+
+  replayed = play_again(setup, real, by_hotel)
+  lines = compare(hotels, setup.rooms, setup.compensation, real, replayed)
+  Replay { hotels: lines.sorted_by(it => it.replayed.value.rank) }
 }

@@ -123,8 +123,21 @@ pub fn replayed_report(
   id: Str,
   body: http.Later<Changes>,
 ) -> Replay {
+  // It's a replay of this game, from all of its rounds, with the changes that were asked for.
+  claim if succeeds {
+    state.saved_game(id) is some(game) and any closings: List<Closing> {
+      state.are_closings(closings, id, game.setup.rounds)
+        and result == replay.of(
+          game.hotels,
+          game.setup,
+          closings,
+          changes.by_hotel(body.read().changes, game, game.hotel_of(caller.id)),
+        )
+    }
+  }
+
   viewer = access.viewer_for(state, caller, id)
   if viewer.game.stage is not :finished { fail Refusal.not_finished.to_error() }
   by_hotel = changes.by_hotel(body.read().changes, viewer.game, viewer.hotel())
-  replay.of(viewer.game, access.closings(state, viewer), by_hotel)
+  replay.of(viewer.game.hotels, viewer.game.setup, access.closings(state, viewer), by_hotel)
 }

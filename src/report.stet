@@ -51,6 +51,7 @@ fn settle(compensation: Compensation, hotel: Size, guests: CheckIns) -> Accounts
   claim every guest in result.turned_away { guest.cost == compensation * guest.booking.nights }
 
   claim result.room_income == guests.stayed.sum(it => it.price)
+  claim result.overbooking_cost == guests.turned_away.sum(it => compensation * it.stay.nights)
   claim result.guests_stayed == guests.stayed.size
   claim every night in 0..night_count {
     result.rooms_filled[night] == rooms_taken(guests.stayed, hotel, night)
