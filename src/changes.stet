@@ -1,7 +1,7 @@
 // The choices that a replay makes differently, and the plans that come of them.
 import error
 import json { Json }
-import ./game { Game, Round }
+import ./game { Hotel, Round }
 import ./money { Rate }
 import ./plan { Overbooking, Plan }
 import ./week { Day, Length, Night, night_count }
@@ -29,47 +29,48 @@ type ChangeList = List<Change> where it.size <= 200, "can have at most 200 chang
 pub data Changes is Json { changes: ChangeList }
 
 // Returns the position of the hotel that this is for. `own` is that of the caller's.
-fn Change.hotel_in(self, game: Game, own: Size?) -> Size {
+fn Change.hotel_in(self, hotels: [Hotel], own: Size?) -> Size {
   name = @hotel else return error.check_field("hotel", own, "is needed, since you have none")
-  error.check_field("hotel", game.hotels.find_where(it => it.name == name), "isn't in this game")
+  error.check_field("hotel", hotels.find_where(it => it.name == name), "isn't in this game")
 }
 
-spec fn Change.is_for(self, at: Int, game: Game, own: Size?) -> Bool {
+spec fn Change.is_for(self, at: Int, hotels: [Hotel], own: Size?) -> Bool {
   if @hotel is some(name) {
-    game.hotels.find_where(it => it.name == name) is some(first) and first == at
+    hotels.find_where(it => it.name == name) is some(first) and first == at
   } else {
     own is some(mine) and mine == at
   }
 }
 
-spec fn Change.fits(self, game: Game, own: Size?) -> Bool {
-  has_hotel = if @hotel is some(name) {
-    game.hotels.any(it => it.name == name)
-  } else {
-    own is not none
-  }
+pub spec fn Change.fits(self, hotels: [Hotel], round_count: Round, own: Size?) -> Bool {
+  has_hotel = if @hotel is some(name) { hotels.any(it => it.name == name) } else { own is not none }
 
   has_hotel
     and if @rounds is some(rounds) {
-      every round in rounds { round <= game.setup.rounds }
+      every round in rounds { round <= round_count }
     }
 }
 
 // Returns each hotel's changes, in the order that they were given.
-pub fn by_hotel(changes: [Change], game: Game, own: Size?) -> List<List<Change>> {
-  claim succeeds == every change in changes { change.fits(game, own) }
+pub fn by_hotel(
+  changes: [Change],
+  hotels: [Hotel],
+  round_count: Round,
+  own: Size?,
+) -> List<List<Change>> {
+  claim succeeds == every change in changes { change.fits(hotels, round_count, own) }
   claim if succeeds {
-    result.size == game.hotels.size
-      and every at, found in result { found == changes.filter(it => it.is_for(at, game, own)) }
+    result.size == hotels.size
+      and every at, found in result { found == changes.filter(it => it.is_for(at, hotels, own)) }
   }
 
-  var grouped = List.filled(game.hotels.size, List<Change>())
+  var grouped = List.filled(hotels.size, List<Change>())
   for change in changes {
-    if change.rounds is some(rounds) and rounds.any(round => round > game.setup.rounds) {
+    if change.rounds is some(rounds) and rounds.any(round => round > round_count) {
       fail error.bad_request("a change names a round that this game doesn't have")
     }
 
-    grouped[change.hotel_in(game, own)].push(change)
+    grouped[change.hotel_in(hotels, own)].push(change)
   }
 
   grouped

@@ -1,12 +1,6 @@
-import ./game { Hotel, Setup }
-
 const real = Plan { prices: [10, 20, 30, 40, 50, 60, 70], min_stays: [2; 7], overbook: [3; 7] }
 
-fn finished_game() -> Game {
-  setup = Setup { rooms: 2, rounds: 2, compensation: 200, seed: 4 }
-  hotels = ["Alder", "Birch"].map(name => Hotel { name, manager: none })
-  Game { title: "May", trainer: "tess", code: "CODE", setup, stage: :finished, hotels }
-}
+const hotels = ["Alder", "Birch"].map(name => Hotel { name, manager: none })
 
 test "a change sets only the values that it gives, on its nights and in its rounds" {
   change = Change { price: 99.50, overbook: 0, nights: [:sunday, :monday, :sunday], rounds: [2, 2] }
@@ -33,10 +27,10 @@ test "the later change wins, but only where both set the same value" {
 
 test "a change is for the hotel that it names, or else the caller's own" {
   (own, alder) = (Change { price: 1 }, Change { price: 2, hotel: "Alder" })
-  expect by_hotel([own, alder], finished_game(), 1) == [[alder], [own]]
-  expect by_hotel([own, alder, own], finished_game(), 0) == [[own, alder, own], []]
-  expect by_hotel([alder], finished_game(), none) == [[alder], []]
-  expect by_hotel([own], finished_game(), none) fails error.Error { status: 400, .. }
+  expect by_hotel([own, alder], hotels, 2, 1) == [[alder], [own]]
+  expect by_hotel([own, alder, own], hotels, 2, 0) == [[own, alder, own], []]
+  expect by_hotel([alder], hotels, 2, none) == [[alder], []]
+  expect by_hotel([own], hotels, 2, none) fails error.Error { status: 400, .. }
 }
 
 test "a change can't name a hotel or a round that the game doesn't have" {
@@ -47,5 +41,5 @@ test "a change can't name a hotel or a round that the game doesn't have" {
     Change { price: 1, rounds: [2, 3, 1] },
   )
 
-  expect by_hotel([change], finished_game(), 0) fails error.Error { status: 400, .. }
+  expect by_hotel([change], hotels, 2, 0) fails error.Error { status: 400, .. }
 }

@@ -5,7 +5,7 @@ import server/http { Later, SignedIn }
 import server/private_rows { Private }
 import ./changes { Changes }
 import ./closing { Closing }
-import ./game { Game, Round, Seed }
+import ./game { Game, Refusal, Round, Seed }
 import ./lost { Loss }
 import ./plan { Plan }
 import ./replay { Replay }
@@ -15,14 +15,13 @@ import ./results { Results }
 import ./state { Appointment, State }
 
 // Every GET route that reads the saved data, with its inputs. Add a case for each new one. A replay
-// counts as one, since it's only a POST for the sake of its body.
+// has its own proofs, at the end of this file.
 pub type Get =
   | games(from: Text, limit: PageSize)
   | one_game(id: Text)
   | own_plan(id: Text, round: Round)
   | round_results(id: Text, round: Round)
   | final_report(id: Text)
-  | replayed_report(id: Text, body: Later<Changes>)
 
 type Reply =
   | games(GameList)
@@ -30,7 +29,6 @@ type Reply =
   | plan(Plan)
   | results(Results)
   | report(Report)
-  | replay(Replay)
   | refused(error.Error)
 
 fn reply_to(state: State, caller: SignedIn<Text>, get: Get) -> Reply {
@@ -41,7 +39,6 @@ fn reply_to(state: State, caller: SignedIn<Text>, get: Get) -> Reply {
       :own_plan(id, round) => :plan(replies.own_plan(state, caller, id, round))
       :round_results(id, round) => :results(replies.round_results(state, caller, id, round))
       :final_report(id) => :report(replies.final_report(state, caller, id))
-      :replayed_report(id, body) => :replay(replies.replayed_report(state, caller, id, body))
     }
   } catch refusal {
     :refused(refusal)
@@ -57,7 +54,6 @@ pub fn outsider_is_refused(state: State, caller: SignedIn<Text>, get: Get) -> Pr
     // `replies.games` claims to show only `one_game`'s replies.
     :games(_, _) => return proof_only(true)
     :one_game(id) | :own_plan(id, _) | :round_results(id, _) | :final_report(id) => id
-    :replayed_report(id, _) => id
   }
 
   spec takes_part = state.saved_game(id) is some(game) and game.has_member(caller.id)
@@ -213,4 +209,64 @@ pub fn unfinished_game_changes_no_report(
 
 fn report_reply(state: State, caller: SignedIn<Text>, id: Str) -> Reply {
   :report(replies.final_report(state, caller, id) catch refusal { return :refused(refusal) })
+}
+
+type ReplayReply = shown(Replay) | refused(error.Error)
+
+fn replay_reply(
+  state: State,
+  caller: SignedIn<Text>,
+  id: Str,
+  body: Later<Changes>,
+) -> ReplayReply {
+  :shown(replies.replayed_report(state, caller, id, body) catch refusal {
+    return :refused(refusal)
+  })
+}
+
+// Whatever is saved and whatever they send, an outsider gets 404, even if they're the admin. Until
+// a game has finished, those in it always get the same refusal.
+pub fn replay_is_refused(
+  state: State,
+  caller: SignedIn<Text>,
+  id: Str,
+  body: Later<Changes>,
+) -> ProofOnly<Bool> fails nothing {
+  claim result
+
+  reply = replay_reply(state, caller, id, body)
+  not_finished = Refusal.not_finished.to_error()
+  proof_only(
+    if state.saved_game(id) is some(game) and game.has_member(caller.id) {
+      game.stage is :finished or identical(reply, :refused(not_finished))
+    } else {
+      reply is :refused(refusal) and refusal.status == 404
+    }
+  )
+}
+
+// A replay depends on nothing but its own game and that game's closings. So it shows nothing of
+// any other game or any sealed plan, or of the code, the caller's role or who's appointed. It has
+// to use the seed, and `replay.seed_only_gives_the_crowds` proves how far.
+pub fn replay_shows_only_its_game(
+  state: State,
+  other: State,
+  caller: SignedIn<Text>,
+  with_other_role: SignedIn<Text>,
+  id: Str,
+  body: Later<Changes>,
+) -> ProofOnly<Bool> fails nothing {
+  claim result
+
+  spec are_alike = caller.id == with_other_role.id
+    and state.saved_game(id) is some(game)
+    and other.saved_game(id) is some(twin)
+    and twin == Game { ..game, code: twin.code }
+    and every round in 1..=game.setup.rounds {
+      state.saved_closing(id, round) == other.saved_closing(id, round)
+    }
+
+  before = replay_reply(state, caller, id, body)
+  after = replay_reply(other, with_other_role, id, body)
+  proof_only(not are_alike or identical(before, after))
 }

@@ -3,8 +3,9 @@ import format { Flat }
 import json { Json }
 import ./changes { Change }
 import ./closing { Closing, standing }
+import ./crowd
 import ./festival
-import ./game { Hotel, Rooms, Round, Setup }
+import ./game { Hotel, Rooms, Round, Seed, Setup }
 import ./guests { Arrivals, Guest }
 import ./money { Compensation, Money }
 import ./plan { Plan }
@@ -107,4 +108,54 @@ pub fn of(hotels: [Hotel], setup: Setup, real: [Closing], by_hotel: [List<Change
   replayed = play_again(setup, real, by_hotel)
   lines = compare(hotels, setup.rooms, setup.compensation, real, replayed)
   Replay { hotels: lines.sorted_by(it => it.replayed.value.rank) }
+}
+
+proof fn same_crowd_closes_alike(
+  setup: Setup,
+  seed: Seed,
+  round: Round,
+  earlier: [Closing],
+  sealed: [Plan?],
+) {
+  spec other = Setup { ..setup, seed }
+
+  require earlier.size == round - 1
+  require crowd.for_round(setup, sealed.size, round) == crowd.for_round(other, sealed.size, round)
+
+  claim if closing.close(setup, round, earlier, sealed) returns first {
+    if closing.close(other, round, earlier, sealed) returns second { first == second }
+  }
+}
+
+// Proves that a replay shows nothing of the seed but the travelers that it draws. Nothing calls it.
+pub fn seed_only_gives_the_crowds(
+  hotels: [Hotel],
+  setup: Setup,
+  seed: Seed,
+  real: [Closing],
+  by_hotel: [List<Change>],
+) -> Bool {
+  claim result
+
+  other = Setup { ..setup, seed }
+  (first, second) = (play_again(setup, real, by_hotel), play_again(other, real, by_hotel))
+  for at, closed in real {
+    invariant first[..at] == second[..at]
+
+    (round, sealed) = (at + 1, sealed_in(at + 1, closed.plans, by_hotel))
+    if crowd.for_round(setup, sealed.size, round) != crowd.for_round(other, sealed.size, round) {
+      return true
+    }
+
+    // The lemma only covers calls that return, so these are made here.
+    earlier = first[..at]
+    ends =
+      (closing.close(setup, round, earlier, sealed), closing.close(other, round, earlier, sealed))
+    proof same_crowd_closes_alike(setup, seed, round, earlier, sealed)
+    if ends.0 != ends.1 { return false }
+    prove first[at] == ends.0 and second[at] == ends.1
+  }
+
+  prove first == second
+  of(hotels, setup, real, by_hotel) == of(hotels, other, real, by_hotel)
 }

@@ -108,7 +108,7 @@ test "a replay is a second game with the changed plans, compared traveler by tra
     other.push(closing.close(setup, round, other, sealed))
   }
 
-  shown = of(hotels, setup, real, changes.by_hotel(listed, game, 1)).hotels
+  shown = of(hotels, setup, real, changes.by_hotel(listed, hotels, setup.rounds, 1)).hotels
   expect shown.map(it => it.replayed.value) == report.of(game, other).hotels
   for was in report.of(game, real).hotels {
     line = shown.first_where(it => it.replayed.value.name == was.name) else panic("no line")

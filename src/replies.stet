@@ -6,7 +6,7 @@ import server/http { SignedIn }
 import ./access { Viewer }
 import ./changes { Changes }
 import ./closing { Closing }
-import ./game { Refusal, Rooms, Round, Seed, Setup }
+import ./game { Game, Refusal, Rooms, Round, Seed, Setup }
 import ./money { Compensation }
 import ./plan { Plan }
 import ./replay { Replay }
@@ -123,6 +123,16 @@ pub fn replayed_report(
   id: Str,
   body: http.Later<Changes>,
 ) -> Replay {
+  claim if body.read() returns asked {
+    succeeds
+      == (state.saved_game(id) is some(game)
+        and game.stage is :finished
+        and game.has_member(caller.id)
+        and every change in asked.changes {
+          change.fits(game.hotels, game.setup.rounds, game.hotel_of(caller.id))
+        })
+  }
+
   // It's a replay of this game, from all of its rounds, with the changes that were asked for.
   claim if succeeds {
     state.saved_game(id) is some(game) and any closings: List<Closing> {
@@ -131,13 +141,19 @@ pub fn replayed_report(
           game.hotels,
           game.setup,
           closings,
-          changes.by_hotel(body.read().changes, game, game.hotel_of(caller.id)),
+          changes.by_hotel(
+            body.read().changes,
+            game.hotels,
+            game.setup.rounds,
+            game.hotel_of(caller.id),
+          ),
         )
     }
   }
 
   viewer = access.viewer_for(state, caller, id)
   if viewer.game.stage is not :finished { fail Refusal.not_finished.to_error() }
-  by_hotel = changes.by_hotel(body.read().changes, viewer.game, viewer.hotel())
-  replay.of(viewer.game.hotels, viewer.game.setup, access.closings(state, viewer), by_hotel)
+  Game { hotels, setup, .. } = viewer.game
+  by_hotel = changes.by_hotel(body.read().changes, hotels, setup.rounds, viewer.hotel())
+  replay.of(hotels, setup, access.closings(state, viewer), by_hotel)
 }
