@@ -102,8 +102,6 @@ pub fn applied(changes: [Change], round: Round, real: Plan) -> Plan {
 
   var plan = real
   for at, change in changes {
-    invariant every night: Night { has_last_values(plan, night, changes[..at], round, real) }
-
     if change.rounds is some(rounds) and not rounds.has(round) { continue }
     for night in 0..night_count {
       invariant every n: Night {

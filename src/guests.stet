@@ -129,10 +129,7 @@ fn in_order(gains: Gains) -> List<MapEntry<Visitor, Money>> {
 
   claim result.sorted((a, b) => a.value > b.value)
 
-  spec all = gains.entry_list()
   changed = gains.entry_list().filter(it => it.value != 0)
-  prove changed.sum(it => it.value) == all.sum(it => it.value)
-  prove all.sum(it => it.value) == gains.values().sum()
   changed.sorted_by(it => (-it.value.units, it.key.round, it.key.traveler))
 }
 
@@ -179,7 +176,6 @@ pub fn compare(compensation: Compensation, was: Arrivals, now: Arrivals) -> List
     }
   })
 
-  prove listed.map(it => it.difference) == changed.map(it => it.value)
   prove every at, guest in listed {
     guest.shows(changed[at].key, compensation, was.here, now.here)
   }

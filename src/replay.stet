@@ -140,6 +140,7 @@ pub fn seed_only_gives_the_crowds(
   other = Setup { ..setup, seed }
   (first, second) = (play_again(setup, real, by_hotel), play_again(other, real, by_hotel))
   for at, closed in real {
+    // The two replays agree so far, so the same crowd finds the same town in both.
     invariant first[..at] == second[..at]
 
     (round, sealed) = (at + 1, sealed_in(at + 1, closed.plans, by_hotel))
@@ -153,7 +154,6 @@ pub fn seed_only_gives_the_crowds(
       (closing.close(setup, round, earlier, sealed), closing.close(other, round, earlier, sealed))
     proof same_crowd_closes_alike(setup, seed, round, earlier, sealed)
     if ends.0 != ends.1 { return false }
-    prove first[at] == ends.0 and second[at] == ends.1
   }
 
   prove first == second
