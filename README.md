@@ -11,7 +11,8 @@ cancels. The final report shows earnings, guests turned away, and long bookings 
     ADMIN_NAME=admin ADMIN_PASSWORD='a long password' tmp/main
 
 It listens on `HOST` and `PORT` (127.0.0.1:8080), and saves its data in the folder `DATA` (data/).
-On a real server, give the admin a password of your own. This plays a game of one round:
+On a real server, give the admin a password of your own. This plays a game of one round, and then
+replays it with a dearer Saturday:
 
 ```sh
 api() { curl -s -X "$2" "127.0.0.1:8080$3" -H "Authorization: Bearer $1" ${4:+--json "$4"}; echo; }
@@ -33,6 +34,7 @@ api $tess POST $game/rounds/1/close
 
 api $ann GET $game/rounds/1
 api $ann GET $game/report
+api $bo POST $game/replay '{"changes": [{"nights": ["saturday"], "price": 290}]}'
 ```
 
 ## The admin
@@ -72,6 +74,7 @@ at three quarters nobody can seal a plan or close a round.
 | `POST /games/:id/rounds/:round/close` | trainer | Closes that round, and opens the next |
 | `GET /games/:id/rounds/:round` | trainer, players | Shows a closed round's prices and minimum stays. Until the game ends, a player gets only their own hotel's `books` |
 | `GET /games/:id/report` | trainer, players | Shows the final report |
+| `POST /games/:id/replay` | trainer, players | Takes `changes`, and shows what a finished game would have been with them. It saves nothing |
 | `GET /healthz` | anyone | Says whether the server is ready |
 
 A plan's `prices`, `min_stays` and `overbook` each have seven values, from Monday to Sunday. Only
@@ -80,7 +83,9 @@ A plan's `prices`, `min_stays` and `overbook` each have seven values, from Monda
 minutes after logging in, `DELETE /me` needs the `password`.
 
 Leave `seed` out, or reuse one that the server drew. A player can find a small number or a date
-from their own bookings, and then knows who will come and who will cancel.
+from their own bookings, and then knows who will come and who will cancel. A former player can also
+use replays to learn the crowd of a seed that's used again, even while that game is being played.
+So don't reuse a seed if anyone in the class has played it, or could ask someone who has.
 
 A game has 2 to 20 hotels, 1 to 200 rooms in each, and 1 to 20 rounds. A price is 0.01 to 100,000,
 overbooking is at most 200 rooms a night, and a trainer may keep 200 games.
@@ -102,6 +107,32 @@ overbooking is at most 200 rooms a night, and a trainer may keep 200 games.
   `sold_outcome` says what became of the booking that's blamed: `"stayed"`, `"canceled"` or
   `"turned_away"`. The hotel was only paid for the first kind, but `shortfall` compares the two
   agreed prices, whatever happened later.
+
+## Replays
+
+A replay plays a finished game again from round 1, with the same travelers and some choices changed.
+**Rivals don't react:** every hotel follows the plans that it really had, apart from the changes.
+Until the game finishes, a replay gets 409 `not_finished`.
+
+The body is `{"changes": [...]}`, with up to 200 changes in up to 1 MiB. A change has at least one
+of `price`, `min_stay` and `overbook`, each a single value. It may also have:
+
+| Field | Example | If it's left out |
+|-|-|-|
+| `nights` | `["friday", "saturday"]` | All seven |
+| `rounds` | `[1, 2]` | Every round |
+| `hotel` | `"Alder"`, exactly as the game shows it. Anyone may change any hotel | The caller's own, so the trainer must give it |
+
+A change sets only the values that it gives, and doesn't carry into other rounds. Where two set the
+same value, the later wins.
+
+The answer is the replayed game's final report. Each hotel also has its `real_rank` and
+`real_earnings`, the `difference` (replayed earnings minus real), and the `guests` who explain it.
+A traveler is worth their price to a hotel if they stayed there, minus their compensation if it
+turned them away, and otherwise nothing. `guests` lists those whose worth differs, from the greatest
+gain to the greatest loss, and then by round and number. Each has that `difference`, and `was` and
+`now` say what came of them in the real game and the replay: `"stayed"` or `"turned_away"` at this
+hotel, `"rival"` if they booked another, or `"unbooked"`.
 
 ## What's proved, and what's only tested
 
@@ -164,6 +195,20 @@ the order of joining changes nothing is only tested.
   `"stayed"`, its price is in the room income. That's proved of bookings, and it's only tested that
   a `guest` such as "2-17" names the same one in every reply.
 
+**Replays** (src/changes.stet, src/replay.stet, src/guests.stet, src/replies.stet). Proved:
+- Once its body has been read, a replay is answered just when the game has finished, the caller
+  takes part in it, and each change is for a hotel and rounds that it has.
+- In each round, each value in a hotel's plan is that of the last change that sets it there, or else
+  the one that was really in force.
+- Each round closes as it would in a real game with that setup in which those plans were sealed, and
+  each hotel's line is the one that that game's report would have, in order of earnings.
+- `real_rank` and `real_earnings` are the real report's, and a hotel's `guests` add up to its
+  `difference`, to the cent.
+- `guests` has just the travelers whose worth differs, each with that difference, in order of gain.
+
+The compiler checks that a replay saves nothing. Only tested: `was` and `now`, that a guest is
+listed once, the order of hotels or guests that tie, and that no changes give the real report.
+
 **Secrets** (src/privacy.stet). It's proved that no reply to a GET, not even a refusal, depends on:
 - Someone else's plan for a round, until a closing has opened it. The trainer can tell whether
   there is one, but not what's in it.
@@ -176,16 +221,24 @@ It's also proved that a round's results have a hotel's `books` only for its play
 until the game ends, and that they hold that hotel's own plan, bookings, cancellations and refusals,
 and nothing of a rival's (src/results.stet).
 
+A replay has its own proofs. An outsider always gets 404, and until the game finishes those in it
+always get the same refusal. After that, a replay depends only on that game and its closings, and
+not on its code, any other game, the caller's role or who's appointed. It depends on the seed only
+through the crowds that it draws, but any game with that seed and size has those crowds too.
+
 These proofs cover the routes that privacy.stet lists, trust each handler to pass on the real
 caller, and say nothing of timing. That replies to writes keep plans and the seed secret is only
 tested, by playing the server twice with different secrets.
 
 Checked by the compiler: routes can look inside a saved row only through src/access.stet, and a GET
-can read a game only through a reply that src/main.stet lists. Only a closing can open other
-players' plans or draw a crowd, and only a closing or the final report gets to know who will cancel.
+or a replay can read a game only through a reply that src/main.stet lists. Only a closing can open
+other players' sealed plans, and only a closing or a replay can draw a crowd. Only those two and the
+final report get to know who will cancel.
 
 Also only tested: the make-up of the crowd, the default seed, hotels' names, that a player's hotels
 go at the same time as their account, races and crashes.
 
 test/run.py plays and audits the largest games through the built server, where a closing or a
-report took under 0.1 s.
+report took under 0.1 s. It also has all twenty players replay each of them at once, while another
+class plays. One such replay took about 0.05 s. Twenty took under 0.5 s on four cores, and about
+100 MB while they ran.
