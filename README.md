@@ -207,7 +207,7 @@ the order of joining changes nothing is only tested.
 - `guests` has just the travelers whose worth differs, each with that difference, in order of gain.
 
 The compiler checks that a replay saves nothing. Only tested: `was` and `now`, that a guest is
-listed once, the order of hotels or guests that tie, and that no changes give the real report.
+listed once, the order of hotels or guests that tie, and that an empty list gives the real report.
 
 **Secrets** (src/privacy.stet). It's proved that no reply to a GET, not even a refusal, depends on:
 - Someone else's plan for a round, until a closing has opened it. The trainer can tell whether
