@@ -1,7 +1,9 @@
 # Notes
 
 ## Open questions about the spec
-None.
+- May a trainer who is no longer appointed have a rematch? Its ticket refuses the trainer only until
+  the game has finished, but a rematch is a new game, and rule 10 lets no such member make one. Rule
+  10 is kept, so they get 403 `not_appointed`.
 
 ## Rules that must always hold
 1. A traveler gets every night of their stay at one hotel, or nothing.
@@ -26,10 +28,13 @@ None.
 15. A replay saves nothing, changes nothing, and shows nothing of a game that hasn't finished. Only
     that game's trainer and players get one.
 16. In a replay, a hotel's `guests` add up to its `difference`, to the cent.
+17. A rematch changes nothing in the finished game, its report or its replays.
+18. A rematch starts with just the finished game's remaining players, each with their own hotel.
+19. A rematch plays exactly like any other game with its setup, seed, names and plans.
 
 ## Other rules that a user would notice
-- Being appointed only matters for making a game. Whoever made one can run it, read it and delete
-  it, even if their appointment has been withdrawn or they never had one.
+- Being appointed only matters for making a game, which includes a rematch. Whoever made one can run
+  it, read it and delete it, even if their appointment has been withdrawn or they never had one.
 - A member who isn't appointed gets `not_appointed` even for a game whose setup is impossible.
 - Appointing or withdrawing any admin gets 409. Appointments outlast the admin who made them.
 - Only the trainer who made a game closes its rounds. A round doesn't close by itself when the last
@@ -67,3 +72,8 @@ None.
 - A guest who cancels does so in the replay too, so they're never among a hotel's `guests`. If the
   compensation is 0, being turned away is worth the same as not coming.
 - A game can be replayed while another with the same seed is being played.
+- A rematch's refusals come in this order: 404, `not_trainer`, `not_finished`, `not_appointed`, and
+  the 409 for a trainer who already has 200 games.
+- Players aren't asked before they're put in a rematch. As in any game, they can only leave it by
+  deleting their account.
+- A rematch copies its title and names as they are, even old ones that would be refused today.
