@@ -88,7 +88,7 @@ pub spec fn State.are_closings(self, closings: [Closing], id: Str, count: Int) -
 
 fn may_change_game(user: Str, was: Game?, now: Game?) -> Bool {
   match (was, now) {
-    (none, some(game)) => game.trainer == user and game.stage is :lobby and game.hotels.is_empty()
+    (none, some(game)) => game.trainer == user and game.stage is :lobby
     (some(game), none) => game.trainer == user
     (some(before), some(after)) => may_edit_game(user, before, after)
     (none, none) => true
@@ -111,6 +111,17 @@ fn may_edit_game(user: Str, before: Game, after: Game) -> Bool {
         if hotel.is_managed_by(user) { Hotel { ..hotel, manager: none } } else { hotel }
       })
     }
+}
+
+// Whether these are just the hotels of one of the user's finished games whose players still have
+// accounts.
+fn State.are_rematch_hotels(self, tx: Tx, hotels: [Hotel]) -> Bool {
+  @games.all_with_key(it => it.trainer, tx.user_id).keys().any(id => {
+    game = @games.get(id)?.read(private_rows.read_as(id)) else return false
+    remaining =
+      game.hotels.filter(it => it.manager is some(player) and tx.members.get(player) is not none)
+    game.stage is :finished and hotels == remaining
+  })
 }
 
 // Returns what the hotel's player sealed for this round, or else the plan that it had before.
@@ -150,6 +161,16 @@ pub State is saved_state.Stored {
     kept_games_follow_rules =
       tx.keeps_rule("a game changes only as its rules allow", games_follow_rules)
     proved require kept_games_follow_rules
+
+    starts_with_own_class = games.all_changes(before.games, (id, was, now) => {
+      if was is not none { return true }
+      game = now?.read(private_rows.read_as(id)) else return true
+      game.hotels.is_empty() or before.are_rematch_hotels(tx, game.hotels)
+    })
+
+    kept_starts_with_own_class =
+      tx.keeps_rule("a new game has no hotels, or those of a rematch", starts_with_own_class)
+    proved require kept_starts_with_own_class
 
     made_by_appointed = games.all_changes(before.games, (_, was, _) => {
       was is not none or tx.role >= admin_role or before.appointments.has(tx.user_id)

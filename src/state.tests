@@ -1,5 +1,6 @@
 // These tests break each rule in `State.rules` on purpose. The routes never do, so nothing else
 // would notice if a rule were weakened or removed.
+import server/members
 import ./game { Setup, Stage }
 import ./plan { house_plan }
 
@@ -76,6 +77,54 @@ test "only the admin or an appointed member makes a game" {
 
   expect broken
     == if user == "ann" { "only the admin or an appointed member makes a game" } else { none }
+}
+
+test "a new game is in the lobby" {
+  stage: Stage = each(:open(1), :finished)
+  expect not allows(with_tess_appointed(), "tess", state => state.put_game("g", Game {
+    ..new_game(),
+    stage,
+  }))
+}
+
+test "a new game has no hotels, or just the remaining ones of its trainer's finished game" {
+  var tx = saved_state.fake_tx("tess", Moment.epoch())
+  ann = members.add_account(edit tx, "ann", members.no_password(), database).id
+  bo = members.add_account(edit tx, "bo", members.no_password(), database).id
+  (alder, birch) = (Hotel { name: "Alder", manager: ann }, Hotel { name: "Birch", manager: bo })
+
+  // Both of these players have deleted their accounts, but Di's hotel hasn't been given up yet.
+  (cedar, damson) =
+    (Hotel { name: "Cedar", manager: none }, Hotel { name: "Damson", manager: "di" })
+
+  stage: Stage = each(:lobby, :open(2), :finished)
+  trainer = each("tess", "tom")
+  var before = with_tess_appointed()
+  before.put_game("g", Game { ..new_game(), trainer, stage, hotels: [alder, birch, cedar, damson] })
+
+  choices: List<List<Hotel>> = [
+    [],
+    [alder, birch],
+    [alder],
+    [birch, alder],
+    [alder, birch, cedar],
+    [alder, birch, damson],
+    [alder, Hotel { ..birch, name: "Beech" }],
+    [Hotel { ..alder, manager: bo }, Hotel { ..birch, manager: ann }],
+  ]
+
+  hotels = choices[each(0..choices.size)]
+  var after = copy before
+  after.put_game("h", Game { ..new_game(), code: "OTHER", hotels })
+  saved_state.run_rules(before, after, edit tx)
+
+  is_rematch = trainer == "tess" and stage is :finished and hotels == [alder, birch]
+  expect tx.broken_rule.map(rule => "{rule.text()}")
+    == if hotels.is_empty() or is_rematch {
+      none
+    } else {
+      "a new game has no hotels, or those of a rematch"
+    }
 }
 
 test "a game's row belongs to that game" {
