@@ -1,4 +1,4 @@
-// The routes for making, finding, joining, starting and deleting games.
+// The routes for making, finding, joining, starting and deleting games, and for a rematch.
 import codec
 import json { Json }
 import server/http { Created, Reply, Request, Response, SignedIn }
@@ -7,6 +7,7 @@ import server/verbs { Verbs }
 import ./access
 import ./game { Game, NewName, Rooms, Round, Seed, Setup }
 import ./money { Compensation }
+import ./rematch
 import ./replies { GameList, GameView, PageSize }
 import ./state { database }
 
@@ -17,7 +18,12 @@ pub fn add_routes(edit router: http.Router<Text>) {
   router.write("DELETE /games/:id", delete)
   router.write("POST /hotels", join)
   router.write("POST /games/:id/start", start)
+  router.write("POST /games/:id/rematch", create_rematch)
 }
+
+fn draw_seed() -> Seed { Random.below(game.seed_count) }
+
+fn draw_code() -> Text { codec.base32(Random.bytes(10)) }
 
 data NewGame is Json {
   title: NewName,
@@ -31,12 +37,20 @@ fn create(caller: SignedIn<Text>, request: Request, body: http.Later<NewGame>) -
   database.write(request, caller, (state, tx) => {
     access.require_appointed(state, tx)
     NewGame { title, rooms, rounds, compensation, seed } = body.read()
-    setup = Setup { rooms, rounds, compensation, seed: seed else Random.below(game.seed_count) }
+    setup = Setup { rooms, rounds, compensation, seed: seed else draw_seed() }
 
     id = tx.new_id()
-    code = codec.base32(Random.bytes(10))
+    code = draw_code()
     state.games.insert(id, Private(id, Game { title, trainer: tx.user_id, code, setup }))
     Created(replies.game_view(state, access.writer_for(state, tx, id))).respond()
+  })
+}
+
+fn create_rematch(caller: SignedIn<Text>, request: Request, id: Str) -> Response {
+  database.write(request, caller, (state, tx) => {
+    new_id = tx.new_id()
+    rematch.add(edit state, tx, id, new_id, draw_code(), draw_seed())
+    Created(replies.game_view(state, access.writer_for(state, tx, new_id))).respond()
   })
 }
 

@@ -207,6 +207,7 @@ test "to the admin or another trainer, someone else's game doesn't exist" with s
         ("GET", "/report", ""),
         ("PUT", "/rounds/2/plan", flat(1)),
         ("POST", "/replay", `{"changes":[]}`),
+        ("POST", "/rematch", ""),
         ("POST", "/start", ""),
         ("POST", "/rounds/2/close", ""),
         ("DELETE", "", ""),
@@ -852,7 +853,7 @@ test "the report says whether each blamed guest stayed, canceled or was turned a
 }
 
 // Returns the guest at `field` in each item of a list.
-fn guests_in(reply: Reply, list: Str, field: Str) -> List<Text> {
+fn texts_in(reply: Reply, list: Str, field: Str) -> List<Text> {
   List.filled_by(reply.int_at("{list}.size"), i => reply.text_at("{list}.{i}.{field}"))
 }
 
@@ -879,14 +880,14 @@ test "what became of each blamed sale agrees with the rounds and the accounts" (
       _ = tess.post("{path}/rounds/{round}/close", "")
       seen = tess.get("{path}/rounds/{round}")
       for hotel in 0..2 {
-        canceled += guests_in(seen, "hotels.{hotel}.books.canceled", "guest")
+        canceled += texts_in(seen, "hotels.{hotel}.books.canceled", "guest")
       }
     }
 
     report = ann.get("{path}/report")
     for line in ["hotels.0", "hotels.1"] {
-      turned_away = guests_in(report, "{line}.accounts.turned_away", "booking.guest")
-      for i, guest in guests_in(report, "{line}.lost_bookings", "sold.guest") {
+      turned_away = texts_in(report, "{line}.accounts.turned_away", "booking.guest")
+      for i, guest in texts_in(report, "{line}.lost_bookings", "sold.guest") {
         outcome = report.text_at("{line}.lost_bookings.{i}.sold_outcome")
         expect (outcome == "canceled") == canceled.has(guest)
         expect (outcome == "turned_away") == turned_away.has(guest)
@@ -1218,6 +1219,186 @@ test "replays that race the last closing and a deletion are each whole, or else 
         }
       }
     }))
+  })
+}
+
+// Has Ann and Bo open their hotels in a game that Tess makes, and starts it.
+fn Class.start_another(self, setup: Str) -> Class {
+  class = @in_game(@tess.post("/games", setup))
+  expect open_hotel(@bo, class.code, "Birch").status() == 201
+  expect open_hotel(@ann, class.code, "Alder").status() == 201
+  expect class.start().status() == 200
+  class
+}
+
+// The same people, in the game that has just been made.
+fn Class.in_game(self, made: Reply) -> Class {
+  expect made.status() == 201
+  Class { ..self, path: "/games/{made.text_at("id")}", code: made.text_at("code") }
+}
+
+fn Class.start(self) -> Reply { @tess.post("{@path}/start", "") }
+
+fn Class.ask_rematch(self, caller: TestClient) -> Reply { caller.post("{@path}/rematch", "") }
+
+fn Class.rematch(self) -> Class { @in_game(@ask_rematch(@tess)) }
+
+fn Class.hotel_names(self) -> List<Text> { texts_in(@tess.get(@path), "hotels", "name") }
+
+fn game_ids(member: TestClient) -> List<Text> { texts_in(member.get("/games"), "games", "id") }
+
+// Ann's plan for round 1 is the only one that's ever sealed.
+fn class_for_rematch(closed: Int = 2) -> Class {
+  people = Class {
+    path: "",
+    code: "",
+    tess: sign_up_trainer("tess"),
+    ann: sign_up("ann"),
+    bo: sign_up("bo"),
+  }
+
+  class = people.start_another(`{"title":"May","rooms":2,"rounds":2,"compensation":120,"seed":4}`)
+  plan = json.object().put("prices", List.filled(7, 99)).put("overbook", List.filled(7, 1))
+  expect class.ann.put("{class.path}/rounds/1/plan", plan.finish()).status() == 200
+  for round in 1..=closed { expect class.close(round).status() == 200 }
+  class
+}
+
+fn is_forbidden(reply: Reply, code: Str) -> Bool {
+  reply.status() == 403 and reply.text_at("error") == code
+}
+
+test "only its trainer gets a game's rematch, and only once it has finished" with scenarios {
+  with_server(() => {
+    (class, cy, admin) = (class_for_rematch(closed: 1), sign_up("cy"), log_in("admin"))
+    no_game = cy.post("/games/none/rematch", "")
+    expect no_game.status() == 404
+    expect is_refused(class.ask_rematch(class.tess), "not_finished")
+
+    for is_finished in [false, true] {
+      if is_finished { expect class.close(2).status() == 200 }
+      expect is_forbidden(class.ask_rematch(class.ann), "not_trainer")
+      for outsider in [cy, admin] {
+        refused = class.ask_rematch(outsider)
+        expect refused.status() == 404 and refused.body == no_game.body
+      }
+    }
+
+    expect class.ask_rematch(anonymous()).status() == 401
+    expect game_ids(class.tess).size == 1
+    expect is_refused(class.rematch().ask_rematch(class.tess), "not_finished")
+  })
+}
+
+test "a rematch has the same setup and hotels, and its own id, code and seed" with scenarios {
+  with_server(() => {
+    class = class_for_rematch()
+    (first, made) = (class.tess.get(class.path), class.ask_rematch(class.tess))
+    next = class.in_game(made)
+    expect made.body == class.tess.get(next.path).body
+    expect ["title", "rooms", "rounds", "compensation", "stage"].map(it => made.text_at(it))
+      == ["May", "2", "2", "120.00", "lobby"]
+    expect next.hotel_names() == ["Alder", "Birch"]
+    expect ["id", "code", "seed"].all(field => made.text_at(field) != first.text_at(field))
+
+    expect game_ids(class.ann) == [made.text_at("id"), first.text_at("id")]
+    seen = class.ann.get(next.path)
+    expect seen.json_at("hotels")
+      == `[{"name":"Alder","is_yours":true},{"name":"Birch","is_yours":false}]`
+    expect not seen.body.contains(`"code"`) and not seen.body.contains(`"seed"`)
+  })
+}
+
+test "no plan or booking carries into a rematch, which can have a rematch of its own"
+    with scenarios {
+  with_server(() => {
+    class = class_for_rematch()
+    next = class.rematch()
+    seed = next.start().int_at("seed")
+    setup = json.object()
+      .put("title", "May")
+      .put("rooms", 2)
+      .put("rounds", 2)
+      .put("compensation", 120)
+      .put("seed", seed)
+    by_hand = class.start_another(setup.finish())
+    for round in 1..=2 {
+      expect [next, by_hand].all(game => game.close(round).status() == 200)
+    }
+
+    shown = class.tess.get("{next.path}/rounds/1")
+    for hotel in ["hotels.0", "hotels.1"] {
+      expect shown.json_at("{hotel}.prices") == "[" + "150.00,".repeat(6) + "150.00]"
+      expect shown.json_at("{hotel}.books.overbook") == "[0,0,0,0,0,0,0]"
+    }
+
+    report = class.tess.get("{next.path}/report")
+    expect report.status() == 200 and report.body == class.tess.get("{by_hand.path}/report").body
+
+    first = class.tess.get("{class.path}/report")
+    expect money_at(first, "{line_of(first, "Birch")}.accounts.earnings") == 1500
+    expect money_at(first, "{line_of(first, "Alder")}.accounts.earnings") == 948
+    expect next.rematch().hotel_names() == ["Alder", "Birch"]
+  })
+}
+
+test "a newcomer joins a rematch by its own code" with scenarios {
+  with_server(() => {
+    (class, cy) = (class_for_rematch(), sign_up("cy"))
+    next = class.rematch()
+    expect is_refused(open_hotel(class.ann, next.code, "Cedar"), "already_playing")
+    expect is_refused(open_hotel(cy, next.code, "birch"), "name_taken")
+    expect open_hotel(cy, next.code, "Aspen").status() == 201
+    expect next.hotel_names() == ["Alder", "Aspen", "Birch"] and class.hotel_names().size == 2
+    expect is_refused(open_hotel(cy, class.code, "Aspen"), "already_started")
+  })
+}
+
+test "a rematch leaves out a player who has deleted their account, and frees their hotel's name"
+    with scenarios {
+  with_server(() => {
+    (class, cy) = (class_for_rematch(), sign_up("cy"))
+    expect class.bo.delete("/me").status() == 204
+    next = class.rematch()
+    expect next.hotel_names() == ["Alder"] and is_refused(next.start(), "too_few_hotels")
+    expect open_hotel(cy, next.code, "Birch").status() == 201 and next.start().status() == 200
+    expect cy.get(class.path).status() == 404
+  })
+}
+
+test "asking again gives another rematch, unless it repeats an idempotency key" with scenarios {
+  with_server(() => {
+    class = class_for_rematch()
+    with_key = class.tess.with_header("idempotency-key", "k")
+    ids = [with_key, with_key, class.tess].map(caller => class.ask_rematch(caller).text_at("id"))
+    expect ids[0] == ids[1] and ids[1] != ids[2] and game_ids(class.tess).size == 3
+  })
+}
+
+test "a rematch outlasts the first game and a restart" with scenarios {
+  with_server(() => {
+    class = class_for_rematch()
+    next = class.rematch()
+    expect class.tess.delete(class.path).status() == 204
+    kill()
+    start([])
+    expect next.hotel_names() == ["Alder", "Birch"] and next.start().status() == 200
+    expect class.ann.put("{next.path}/rounds/1/plan", flat(100)).status() == 200
+  })
+}
+
+test "a trainer whose appointment is withdrawn gets no rematch until they're appointed again"
+    with scenarios {
+  with_server(() => {
+    (class, admin) = (class_for_rematch(closed: 1), log_in("admin"))
+    expect admin.delete("/trainers/tess").status() == 204
+    expect is_refused(class.ask_rematch(class.tess), "not_finished")
+    expect class.close(2).status() == 200
+    expect is_forbidden(class.ask_rematch(class.tess), "not_appointed")
+    expect game_ids(class.tess).size == 1
+
+    expect admin.put("/trainers/tess", "").status() == 204
+    expect class.ask_rematch(class.tess).status() == 201
   })
 }
 
