@@ -1,5 +1,6 @@
 // These tests run the real server on a simulated network, disk and clock.
 import json
+import random
 import sim
 import tasks
 import server/access_test { Customer }
@@ -474,7 +475,10 @@ test "nobody else can tell what's in Ann's plan, not even the trainer" with scen
       () => class.ann.put(plan, flat(101)),
     )
 
-    for outsider in [class.bo, class.tess] { _ = class.replay(outsider, "") }
+    for outsider in [class.bo, class.tess] {
+      _ = class.replay(outsider, "")
+      _ = class.ask_rematch(outsider)
+    }
   })
 }
 
@@ -494,6 +498,7 @@ test "a player can't tell which seed the trainer chose" with scenarios {
     expect tess.post("{path}/start", "").status() == 200
     expect ann.put("{path}/rounds/1/plan", flat(100)).status() == 200
     expect ann.post("{path}/replay", `{"changes":[]}`).status() == 409
+    for player in [ann, bo] { expect player.post("{path}/rematch", "").status() == 403 }
   })
 }
 
@@ -1402,6 +1407,152 @@ test "a trainer whose appointment is withdrawn gets no rematch until they're app
   })
 }
 
+// Returns all that each of the three is shown of a finished game of two rounds.
+fn Class.everything_shown(self) -> List<Text> {
+  [@tess, @ann, @bo].flat_map(member => {
+    pages = ["", "/report", "/rounds/1", "/rounds/2", "/rounds/1/plan", "/rounds/2/plan"]
+    replayed = @replay(member, `{"hotel":"Birch","price":90}`)
+    expect replayed.status() == 200
+    pages.map(page => copy member.get(@path + page).body) + [copy replayed.body]
+  })
+}
+
+test "making, playing and deleting a rematch changes nothing in the finished game" with scenarios {
+  with_server(() => {
+    class = class_for_rematch()
+    before = class.everything_shown()
+    next = class.rematch()
+    expect class.everything_shown() == before
+
+    expect open_hotel(sign_up("cy"), next.code, "Aspen").status() == 201
+    expect next.start().status() == 200
+    expect class.bo.put("{next.path}/rounds/1/plan", flat(77)).status() == 200
+    for round in 1..=2 { expect next.close(round).status() == 200 }
+    expect class.everything_shown() == before
+
+    expect class.tess.delete(next.path).status() == 204
+    expect class.everything_shown() == before
+  })
+}
+
+// Dee stays, leaves before the rematch is made, or leaves from its lobby. Cy is a newcomer.
+test "a rematch plays like a game that's made by hand with its seed, names and plans" (seed: Seed)
+    with scenarios {
+  with_server(() => {
+    (tess, ann, bo) = (sign_up_trainer("tess"), sign_up("ann"), sign_up("bo"))
+    (cy, dee) = (sign_up("cy"), sign_up("dee"))
+    var names: List<Text> = ["Alder", "birch", "Birch Inn", "Édouard", "7 Seas"]
+    var rng = random.new(seed)
+    rng.shuffle(edit names)
+
+    setup =
+      json.object().put("title", "May").put("rooms", 3).put("rounds", 2).put("compensation", 75)
+    first = Class { path: "", code: "", tess, ann, bo }.in_game(
+      tess.post("/games", (copy setup).finish())
+    )
+    for at, player in [ann, bo, dee] { _ = open_hotel(player, first.code, names[at]) }
+    _ = first.start()
+    for round in 1..=2 {
+      for player in [ann, bo, dee] { _ = player.put("{first.path}/rounds/{round}/plan", flat(50)) }
+      _ = first.close(round)
+    }
+
+    leaving = rng.below(3)
+    if leaving == 1 { expect dee.delete("/me").status() == 204 }
+    next = first.rematch()
+    if leaving == 2 { expect dee.delete("/me").status() == 204 }
+    expect open_hotel(cy, next.code, names[3]).status() == 201
+
+    by_hand = first.in_game(
+      tess.post("/games", setup.put("seed", tess.get(next.path).int_at("seed")).finish())
+    )
+    var hotels: List<(TestClient, Text)> = [(cy, names[3]), (bo, names[1]), (ann, names[0])]
+    if leaving == 0 { hotels.push((dee, names[2])) }
+    for (player, name) in hotels {
+      expect open_hotel(player, by_hand.code, name).status() == 201
+    }
+
+    games = [next, by_hand]
+    for game in games { expect game.start().status() == 200 }
+    for round in 1..=2 {
+      for (player, _) in hotels {
+        if rng.below(3) == 0 { continue }
+        plan = json.object()
+          .put("prices", List.filled_by(7, _ => 40 + rng.below(200)))
+          .put("overbook", List.filled(7, rng.below(3)))
+          .finish()
+        for game in games {
+          expect player.put("{game.path}/rounds/{round}/plan", plan).status() == 200
+        }
+      }
+
+      for game in games { expect game.close(round).status() == 200 }
+      for (player, _) in hotels {
+        shown = games.map(game => player.get("{game.path}/rounds/{round}").json_at("hotels"))
+        expect shown[0] == shown[1]
+      }
+    }
+
+    expect tess.get("{next.path}/report").body == tess.get("{by_hand.path}/report").body
+  })
+}
+
+test "someone who takes a deleted player's name doesn't get their hotel in a rematch"
+    with scenarios {
+  with_server(() => {
+    class = class_for_rematch()
+    for player in [class.ann, class.bo] { expect player.delete("/me").status() == 204 }
+    other_bo = sign_up("bo")
+    expect class.rematch().hotel_names().is_empty() and game_ids(other_bo).is_empty()
+  })
+}
+
+test "a rematch that races a player's leaving ends up without their hotel" with scenarios {
+  with_server(() => {
+    class = class_for_rematch()
+    replies = simulate(only: [], () => tasks.map_index(2, i => {
+      if i == 0 { class.bo.delete("/me") } else { class.ask_rematch(class.tess) }
+    }))
+
+    expect replies[0].status() == 204 and class.in_game(replies[1]).hotel_names() == ["Alder"]
+  })
+}
+
+test "rematches that race the last closing and a deletion are each whole, or else refused"
+    with scenarios {
+  with_server(() => {
+    class = class_for_rematch(closed: 1)
+    replies = simulate(only: [], () => tasks.map_index(3, i => {
+      if i > 0 { return class.ask_rematch(class.tess) }
+      expect class.close(2).status() == 200
+      class.tess.delete(class.path)
+    }))
+
+    expect replies[0].status() == 204
+    expect game_ids(class.ann).size == replies.count(reply => reply.status() == 201)
+    for reply in replies[1..] {
+      if reply.status() == 201 {
+        expect class.in_game(reply).hotel_names() == ["Alder", "Birch"]
+      } else {
+        expect reply.status() == 404 or is_refused(reply, "not_finished")
+      }
+    }
+  })
+}
+
+test "whatever fails, retrying with the same key makes just one rematch" with scenarios {
+  with_server(() => {
+    class = class_for_rematch()
+    tess = class.tess.with_header("idempotency-key", "k")
+    tried = simulate(() => class.ask_rematch(tess))
+
+    retried = class.ask_rematch(tess)
+    if tried.end is :status(201) { expect retried.body == tried.body }
+    expect class.in_game(retried).hotel_names() == ["Alder", "Birch"]
+    expect game_ids(class.tess).size == 2
+  })
+}
+
 test "deleting a game leaves none of its rows" with scenarios {
   with_server(() => {
     class = class_in_play()
@@ -1432,6 +1583,7 @@ fn play_small_game(title: Str, trainer: TestClient, players: [TestClient], close
   change = `{"hotel":"` + title + ` 1","nights":["friday"],"rounds":[1],"price":120}`
   replayed = players[0].post("{path}/replay", `{"changes":[` + change + `,{"overbook":1}]}`)
   expect replayed.status() == 200
+  expect trainer.post("{path}/rematch", "").status() == 201
 }
 
 // The next two tests find each route by themselves, starting from what this does.
