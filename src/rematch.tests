@@ -1,7 +1,7 @@
 // These start from saved rows that a scene can't easily reach.
 import server/members
 import ./game { Hotel }
-import ./state { admin_role, database }
+import ./state { database }
 
 // Returns the hotels in a rematch of a finished game that has these.
 fn hotels_in_rematch(tx: Tx, hotels: [Hotel]) -> List<Hotel> {

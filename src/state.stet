@@ -53,6 +53,10 @@ const max_games_per_trainer = 200
 
 pub fn State.put_game(edit self, id: Str, take game: Game) { @games.put(id, Private(id, game)) }
 
+pub fn State.games_run_by(self, trainer: Str) -> List<Text> {
+  @games.all_with_key(it => it.trainer, trainer).keys()
+}
+
 pub fn State.remove_game(edit self, id: Str) {
   // A new table won't compile until it's listed here.
   State { games: _, plans: _, closings: _, appointments: _ } = self
@@ -116,7 +120,7 @@ fn may_edit_game(user: Str, before: Game, after: Game) -> Bool {
 // Whether these are just the hotels of one of the user's finished games whose players still have
 // accounts.
 fn State.are_rematch_hotels(self, tx: Tx, hotels: [Hotel]) -> Bool {
-  @games.all_with_key(it => it.trainer, tx.user_id).keys().any(id => {
+  @games_run_by(tx.user_id).any(id => {
     game = @games.get(id)?.read(private_rows.read_as(id)) else return false
     remaining =
       game.hotels.filter(it => it.manager is some(player) and tx.members.get(player) is not none)
