@@ -1,6 +1,6 @@
 #!/usr/bin/env python3
-# Plays and replays the largest games that the limits allow through the built server, and kills it
-# part way.
+# Plays, replays and rematches the largest games that the limits allow through the built server, and
+# kills it part way.
 # The program's path is in PROGRAM, and a free port is in PORT.
 import http.client
 import json
@@ -32,7 +32,7 @@ def start(**settings):
     raise AssertionError("the server didn't start")
 
 
-def send(token, method, path, body):
+def send(token, method, path, body, refusal=None):
     headers = {"Content-Type": "application/json"}
     if token:
         headers["Authorization"] = f"Bearer {token}"
@@ -41,7 +41,8 @@ def send(token, method, path, body):
     response = connection.getresponse()
     text = response.read()
     connection.close()
-    assert response.status < 300, (method, path, response.status, text)
+    is_expected = response.status == refusal if refusal else response.status < 300
+    assert is_expected, (method, path, response.status, text)
     return text
 
 
@@ -164,8 +165,26 @@ def replay_together(trainer, players, path, changes):
     return json.loads(text, parse_float=Decimal)
 
 
+def fill_with_rematches(trainer, players, path):
+    """Asks for rematches, twenty at once, until the trainer has 200 games. Then deletes them."""
+    room = 200 - len(call(trainer, "GET", "/games?limit=200")["games"])
+    with ThreadPoolExecutor(HOTELS) as pool:
+        made = list(pool.map(lambda _: call(trainer, "POST", f"{path}/rematch"), range(room)))
+    assert b"too many games" in send(trainer, "POST", f"{path}/rematch", None, refusal=409)
+
+    for field in ["id", "code", "seed"]:
+        assert len({game[field] for game in made}) == room
+    assert all([hotel["name"] for hotel in game["hotels"]] == NAMES for game in made)
+    for at, player in enumerate(players):
+        seen = call(player, "GET", f"/games/{made[-1]['id']}")
+        assert [hotel["name"] for hotel in seen["hotels"] if hotel["is_yours"]] == [NAMES[at]]
+    for game in made:
+        call(trainer, "DELETE", f"/games/{game['id']}")
+
+
 def leave_many_games(trainers, player):
     """Deletes a player who is in more games than the deletion's own change takes them out of."""
+    finished = play(trainers[0], [trainers[1], player], rounds=1, overbook=0)
     games = []
     for at in range(401):
         trainer = trainers[at % len(trainers)]
@@ -174,6 +193,8 @@ def leave_many_games(trainers, player):
         games.append((trainer, "GET", f"/games/{game['id']}"))
 
     call(player, "DELETE", "/me")
+    rematch = call(trainers[0], "POST", f"{finished}/rematch")
+    assert [hotel["name"] for hotel in rematch["hotels"]] == NAMES[:1]
     assert not any(call(*game)["hotels"] for game in games[1:])
     deadline = time.monotonic() + 30
     while call(*games[0])["hotels"]:
@@ -205,6 +226,8 @@ def main():
         server.kill()
         server.wait()
         server = start()
+        assert call(players[0], "GET", f"{path}/report") == report
+        fill_with_rematches(trainer, players, path)
         assert call(players[0], "GET", f"{path}/report") == report
         call(trainer, "DELETE", path)
         leave_many_games([admin, *players[:2]], sign_up("leaver"))
