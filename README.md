@@ -11,8 +11,8 @@ cancels. The final report shows earnings, guests turned away, and long bookings 
     ADMIN_NAME=admin ADMIN_PASSWORD='a long password' tmp/main
 
 It listens on `HOST` and `PORT` (127.0.0.1:8080), and saves its data in the folder `DATA` (data/).
-On a real server, give the admin a password of your own. This plays a game of one round, and then
-replays it with a dearer Saturday:
+On a real server, give the admin a password of your own. This plays a game of one round, replays it
+with a dearer Saturday, and then sets up a rematch:
 
 ```sh
 api() { curl -s -X "$2" "127.0.0.1:8080$3" -H "Authorization: Bearer $1" ${4:+--json "$4"}; echo; }
@@ -35,6 +35,7 @@ api $tess POST $game/rounds/1/close
 api $ann GET $game/rounds/1
 api $ann GET $game/report
 api $bo POST $game/replay '{"changes": [{"nights": ["saturday"], "price": 290}]}'
+api $tess POST $game/rematch
 ```
 
 ## The admin
@@ -75,6 +76,7 @@ at three quarters nobody can seal a plan or close a round.
 | `GET /games/:id/rounds/:round` | trainer, players | Shows a closed round's prices and minimum stays. Until the game ends, a player gets only their own hotel's `books` |
 | `GET /games/:id/report` | trainer, players | Shows the final report |
 | `POST /games/:id/replay` | trainer, players | Takes `changes`, and shows what a finished game would have been with them. It saves nothing |
+| `POST /games/:id/rematch` | trainer, if they may still make games | Makes a new game with a finished one's setup and hotels, and a fresh crowd |
 | `GET /healthz` | anyone | Says whether the server is ready |
 
 A plan's `prices`, `min_stays` and `overbook` each have seven values, from Monday to Sunday. Only
@@ -133,6 +135,19 @@ turned them away, and otherwise nothing. `guests` lists those whose worth differ
 gain to the greatest loss, and then by round and number. Each has that `difference`, and `was` and
 `now` say what came of them in the real game and the replay: `"stayed"` or `"turned_away"` at this
 hotel, `"rival"` if they booked another, or `"unbooked"`.
+
+## Rematches
+
+A rematch takes no body, and answers 201 with a new game in the lobby. That has the finished game's
+trainer, `title`, `rooms`, `rounds` and `compensation`, its own `id` and `code`, and a newly drawn
+`seed`. The hotels are already open, under the same names and players, except for those whose player
+has deleted their account. No plan or booking carries over. The players find it in `GET /games`, a
+newcomer joins with the new code, and the trainer starts it as usual.
+
+A player who asks gets 403 `not_trainer`, and until the game finishes its trainer gets 409
+`not_finished`. **A rematch is a new game,** so it counts toward the trainer's 200, and a trainer
+who is no longer appointed gets 403 `not_appointed`. Each request makes another, unless it repeats
+an `idempotency-key`. Deleting either game leaves the other as it was.
 
 ## What's proved, and what's only tested
 
@@ -209,6 +224,18 @@ the order of joining changes nothing is only tested.
 The compiler checks that a replay saves nothing. Only tested: `was` and `now`, that a guest is
 listed once, the order of hotels or guests that tie, and that an empty list gives the real report.
 
+**Rematches** (src/rematch.stet, src/state.stet). Proved:
+- A rematch is made just when its caller is the finished game's trainer, and is the admin or is
+  appointed. The store can still refuse it, as it does past 200 games.
+- It's an ordinary game in the lobby, with the same trainer, title, rooms, rounds and compensation.
+  It has just the hotels whose players still have accounts, with the same names, players and order.
+- Making it changes no other game, and no plan or closing.
+- No route makes a game that already has hotels, unless they're just the remaining ones of one of
+  its trainer's finished games. That's also checked on every write.
+
+Only tested: which refusal is given, that the code and the seed are fresh, that the new id has no
+plans or closings, and that a rematch gives the same results as a game that's set up by hand.
+
 **Secrets** (src/privacy.stet). It's proved that no reply to a GET, not even a refusal, depends on:
 - Someone else's plan for a round, until a closing has opened it. The trainer can tell whether
   there is one, but not what's in it.
@@ -241,4 +268,5 @@ go at the same time as their account, races and crashes.
 test/run.py plays and audits the largest games through the built server, where a closing or a
 report took under 0.1 s. It also has all twenty players replay each of them at once, while another
 class plays. One such replay took about 0.05 s. Twenty took under 0.5 s on four cores, and about
-100 MB while they ran.
+100 MB while they ran. It then asks for rematches of the largest until the trainer has 200 games.
+One took about 0.001 s.
