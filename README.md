@@ -151,32 +151,38 @@ an `idempotency-key`. Deleting either game leaves the other as it was.
 
 ## What's proved, and what's only tested
 
-The proofs are about calls that return, so they don't rule out a request that panics. They take the
-store's library at its word, and stop short of sign-in and of reading and writing JSON.
+All of the proofs have these limits:
+- They don't promise an answer. A request can still panic, or be refused because memory is full.
+- They trust the store's library, and don't cover signing in, or reading and writing JSON.
+- It's mostly only tested that a route hands the proved code the right caller, game and body, and
+  sends back its answer. That gap doesn't affect the rules below that begin "No route".
 
 **Appointments** (src/state.stet, src/access.stet, src/privacy.stet). Proved:
 - No route makes a game for anyone but the admin or a member who is appointed at that moment.
-- Only the admin changes who's appointed, except that a deleted account's appointment is removed.
+- No route lets anyone but the admin change an appointment, except to remove a deleted account's.
 - No reply to a GET depends on whether its caller is the admin, or on who's appointed. Whoever
   doesn't take part in a game is refused every GET of it.
 - No route lets the admin or another trainer delete someone else's game, move it on, or change
   another player's hotel or plan in it.
 
-All but the third are also checked on every write. Who becomes the admin, and which member a name
-finds, are only tested.
+The "No route" rules are also checked on every write. Only tested: who becomes the admin, that
+appointing and withdrawing take effect on the member who's named, and that an appointment goes with
+its account.
 
 **Sealing and closing** (src/play.stet, src/state.stet). Proved:
 - Any player can seal while the round is open. That replaces their plan for that round, and changes
-  nothing else in the game, so there's no record of who sealed when.
+  nothing else, so the game doesn't know who sealed first. The server's log does, but no closing
+  reads it.
 - The trainer can close the open round. What's saved depends only on the setup, the earlier
   closings and each hotel's last plan. A hotel that sealed nothing keeps the plan that it had.
 - No route saves a closing with any other plans, ends a round without its closing, or edits or
   removes a closing while its game exists. So a saved booking keeps its stay and its price.
-- While a game exists, no route lets anyone but its player change a plan, or seal one outside its
+- No route lets anyone but its player change a plan while its game exists, or seal one outside its
   round. Only the trainer moves a game on, one stage at a time, and its setup never changes.
 
-The last two are also checked on every write. The limit of 200 games is only checked there. That
-the order of joining changes nothing is only tested.
+The last two are also checked on every write. The limit of 200 games is checked on every write, but
+isn't proved. Only tested: that joining takes the game's code, that a player gets just one hotel,
+and that the order of joining changes nothing.
 
 **Booking** (src/market.stet, src/closing.stet). Proved:
 - Each booking is for its traveler's whole stay at one hotel, at the sum of that hotel's sealed
@@ -186,7 +192,7 @@ the order of joining changes nothing is only tested.
 - A closing sells no night beyond the hotel's rooms plus its overbooking.
 - A booking is canceled in the round in which its traveler cancels, and stands until then.
 - Each refusal that's counted happened, for the reason given, and is counted once. None is left out
-  where the hotel was a better deal than what the traveler got.
+  where the traveler could afford the hotel, and it was a better deal than what they got.
 
 **The report** (src/festival.stet, src/report.stet). Proved:
 - It covers all of the game's rounds, and has each hotel exactly once, with its own accounts,
@@ -219,14 +225,16 @@ the order of joining changes nothing is only tested.
   each hotel's line is the one that that game's report would have, in order of earnings.
 - `real_rank` and `real_earnings` are the real report's, and a hotel's `guests` add up to its
   `difference`, to the cent.
-- `guests` has just the travelers whose worth differs, each with that difference, in order of gain.
+- The list that's worked out for `guests` has just the travelers whose worth differs, each with that
+  difference, in order of gain. It's only tested that the answer has that list unchanged.
 
-The compiler checks that a replay saves nothing. Only tested: `was` and `now`, that a guest is
-listed once, the order of hotels or guests that tie, and that an empty list gives the real report.
+The compiler checks that a replay saves nothing. Also only tested: `was` and `now`, that a guest is
+listed once, the order of hotels or guests that tie, and that a replay with no changes gives the
+real report.
 
 **Rematches** (src/rematch.stet, src/state.stet). Proved:
-- A rematch is made just when its caller is the finished game's trainer, and is the admin or is
-  appointed. The store can still refuse it, as it does past 200 games.
+- Only a finished game's trainer gets a rematch, and only if they're the admin or are appointed.
+  Nothing else is asked of them, but the store can still refuse it, as it does past 200 games.
 - It's an ordinary game in the lobby, with the same trainer, title, rooms, rounds and compensation.
   It has just the hotels whose players still have accounts, with the same names, players and order.
 - Making it changes no other game, and no plan or closing.
@@ -239,8 +247,9 @@ plans or closings, and that a rematch gives the same results as a game that's se
 **Secrets** (src/privacy.stet). It's proved that no reply to a GET, not even a refusal, depends on:
 - Someone else's plan for a round, until a closing has opened it. The trainer can tell whether
   there is one, but not what's in it.
-- The seed or the code, unless the caller is the trainer, beyond what the closed rounds show. For
-  `GET /games` this covers each game that's shown, and not which games those are.
+- The seed or the code, unless the caller is the trainer. Players still see what the seed's crowds
+  did in closed rounds. For `GET /games`, the proof covers what each game shows, but not which games
+  are listed.
 - A cancellation that's still to come. It's only tested that this can't show through a later
   round's sales.
 
@@ -253,8 +262,9 @@ always get the same refusal. After that, a replay depends only on that game and 
 not on its code, any other game, the caller's role or who's appointed. It depends on the seed only
 through the crowds that it draws, but any game with that seed and size has those crowds too.
 
-These proofs cover the routes that privacy.stet lists, trust each handler to pass on the real
-caller, and say nothing of timing. That replies to writes keep plans and the seed secret is only
+**None of this protects a seed that's easy to guess, or is used again.** A player can then find out
+who will come and who will cancel. These proofs cover just the routes that privacy.stet lists, and
+say nothing of how long a reply takes. That replies to writes keep plans and the seed secret is only
 tested, by playing the server twice with different secrets.
 
 Checked by the compiler: routes can look inside a saved row only through src/access.stet, and a GET
@@ -262,8 +272,8 @@ or a replay can read a game only through a reply that src/main.stet lists. Only 
 other players' sealed plans, and only a closing or a replay can draw a crowd. Only those two and the
 final report get to know who will cancel.
 
-Also only tested: the make-up of the crowd, the default seed, hotels' names, that a player's hotels
-go at the same time as their account, races and crashes.
+Also only tested: the make-up of the crowd, the default seed, hotels' names, races, crashes, and
+that a player's hotels and a trainer's games go with their account.
 
 test/run.py plays and audits the largest games through the built server, where a closing or a
 report took under 0.1 s. It also has all twenty players replay each of them at once, while another
