@@ -1,58 +1,15 @@
 #!/usr/bin/env python3
 # Plays, replays and rematches the largest games that the limits allow through the built server, and
 # kills it part way.
-# The program's path is in PROGRAM, and a free port is in PORT.
-import http.client
 import json
-import os
-import socket
-import subprocess
 import time
 from concurrent.futures import ThreadPoolExecutor
 from decimal import Decimal
 
-PORT = int(os.environ["PORT"])
-HOTELS, ROOMS, COMPENSATION = 20, 200, 100_000
-PASSWORD = "a long password"
+from client import HOTELS, NAMES, ROOMS, Server, call, log_in, send, sign_up
+
+COMPENSATION = 100_000
 NIGHTS = ["monday", "tuesday", "wednesday", "thursday", "friday", "saturday", "sunday"]
-
-# The longest names, in characters that take twelve bytes each in a request.
-NAMES = [f"{at:02}" + "\U0001f3e8" * 78 for at in range(HOTELS)]
-
-
-def start(**settings):
-    env = {**os.environ, **settings}
-    server = subprocess.Popen([os.environ["PROGRAM"]], env=env, stderr=open("server.log", "a"))
-    while server.poll() is None:
-        try:
-            socket.create_connection(("127.0.0.1", PORT)).close()
-            return server
-        except ConnectionRefusedError:
-            time.sleep(0.05)
-    raise AssertionError("the server didn't start")
-
-
-def send(token, method, path, body, refusal=None):
-    headers = {"Content-Type": "application/json"}
-    if token:
-        headers["Authorization"] = f"Bearer {token}"
-    connection = http.client.HTTPConnection("127.0.0.1", PORT, timeout=30)
-    connection.request(method, path, None if body is None else json.dumps(body), headers)
-    response = connection.getresponse()
-    text = response.read()
-    connection.close()
-    is_expected = response.status == refusal if refusal else response.status < 300
-    assert is_expected, (method, path, response.status, text)
-    return text
-
-
-def call(token, method, path, body=None):
-    text = send(token, method, path, body)
-    return json.loads(text, parse_float=Decimal) if text else None
-
-
-def sign_up(name):
-    return call(None, "POST", "/join", {"name": name, "password": PASSWORD})["token"]
 
 
 def filling_price(hotel, round):
@@ -203,9 +160,8 @@ def leave_many_games(trainers, player):
 
 
 def main():
-    server = start(ADMIN_NAME="admin", ADMIN_PASSWORD=PASSWORD)
-    try:
-        admin = call(None, "POST", "/login", {"name": "admin", "password": PASSWORD})["token"]
+    with Server() as server:
+        admin = log_in("admin")
         trainer = sign_up("trainer")
         players = [sign_up(f"player{at}") for at in range(HOTELS)]
         for name in ["trainer", "player0", "player1"]:
@@ -223,19 +179,15 @@ def main():
             second = play(trainer, players, rounds, 200 - overbook, other_price)
             audit_replay(replay, report, call(trainer, "GET", f"{second}/report"))
 
-        server.kill()
-        server.wait()
-        server = start()
+        server.kill_and_restart()
         assert call(players[0], "GET", f"{path}/report") == report
         fill_with_rematches(trainer, players, path)
         assert call(players[0], "GET", f"{path}/report") == report
         call(trainer, "DELETE", path)
         leave_many_games([admin, *players[:2]], sign_up("leaver"))
 
-        server.terminate()
-        assert server.wait(30) == 0
-    finally:
-        server.kill()
+        server.process.terminate()
+        assert server.process.wait(30) == 0
 
 
 if __name__ == "__main__":

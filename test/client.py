@@ -1,0 +1,85 @@
+# Starts the built server and calls it, for the scripts in this folder.
+# The program's path is in PROGRAM, and a free port is in PORT.
+import http.client
+import json
+import os
+import socket
+import subprocess
+import time
+from decimal import Decimal
+
+PORT = int(os.environ["PORT"])
+HOTELS, ROOMS = 20, 200
+PASSWORD = "a long password"
+
+# The longest names, in characters that take twelve bytes each in a request.
+NAMES = [f"{at:02}" + "\U0001f3e8" * 78 for at in range(HOTELS)]
+
+
+def start(**settings):
+    env = {**os.environ, **settings}
+    server = subprocess.Popen([os.environ["PROGRAM"]], env=env, stderr=open("server.log", "a"))
+    while server.poll() is None:
+        try:
+            socket.create_connection(("127.0.0.1", PORT)).close()
+            return server
+        except ConnectionRefusedError:
+            time.sleep(0.05)
+    raise AssertionError("the server didn't start")
+
+
+class Server:
+    """Runs the server, with an admin, until the `with` block ends."""
+
+    def __init__(self, **settings):
+        self.settings = settings
+
+    def __enter__(self):
+        self.process = start(ADMIN_NAME="admin", ADMIN_PASSWORD=PASSWORD, **self.settings)
+        return self
+
+    def __exit__(self, *_):
+        self.kill()
+
+    def kill(self):
+        self.process.kill()
+        self.process.wait()
+
+    def kill_and_restart(self):
+        self.kill()
+        self.process = start(**self.settings)
+
+
+class Refused(Exception):
+    def __init__(self, method, path, status, text):
+        super().__init__(method, path, status, text)
+        self.status = status
+
+
+def send(token, method, path, body, refusal=None):
+    headers = {"Content-Type": "application/json"}
+    if token:
+        headers["Authorization"] = f"Bearer {token}"
+    connection = http.client.HTTPConnection("127.0.0.1", PORT, timeout=30)
+    connection.request(method, path, None if body is None else json.dumps(body), headers)
+    response = connection.getresponse()
+    text = response.read()
+    connection.close()
+    if refusal:
+        assert response.status == refusal, (method, path, response.status, text)
+    elif response.status >= 300:
+        raise Refused(method, path, response.status, text)
+    return text
+
+
+def call(token, method, path, body=None):
+    text = send(token, method, path, body)
+    return json.loads(text, parse_float=Decimal) if text else None
+
+
+def sign_up(name):
+    return call(None, "POST", "/join", {"name": name, "password": PASSWORD})["token"]
+
+
+def log_in(name):
+    return call(None, "POST", "/login", {"name": name, "password": PASSWORD})["token"]
