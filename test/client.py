@@ -7,6 +7,7 @@ import socket
 import subprocess
 import time
 from decimal import Decimal
+from urllib.parse import quote
 
 PORT = int(os.environ["PORT"])
 HOTELS, ROOMS = 20, 200
@@ -53,7 +54,7 @@ class Server:
 class Refused(Exception):
     def __init__(self, method, path, status, text):
         super().__init__(method, path, status, text)
-        self.status = status
+        self.status, self.text = status, text
 
 
 def send(token, method, path, body, refusal=None):
@@ -83,3 +84,33 @@ def sign_up(name):
 
 def log_in(name):
     return call(None, "POST", "/login", {"name": name, "password": PASSWORD})["token"]
+
+
+def sign_up_trainer(admin, name):
+    trainer = sign_up(name)
+    call(admin, "PUT", f"/trainers/{name}")
+    return trainer
+
+
+def make_game(trainer, hotels, **setup):
+    """Makes a game, has each player open the hotel that's beside them, and returns its path."""
+    game = call(trainer, "POST", "/games", {"title": "May", **setup})
+    for player, name in hotels:
+        call(player, "POST", "/hotels", {"code": game["code"], "name": name})
+    return f"/games/{game['id']}"
+
+
+def game_ids(member):
+    ids, cursor = [], ""
+    while cursor is not None:
+        page = call(member, "GET", f"/games?limit=200&from={quote(cursor)}")
+        ids += [game["id"] for game in page["games"]]
+        cursor = page["next"]
+    return ids
+
+
+def wait_until(deadline, has_happened):
+    """`deadline` is a time on the monotonic clock."""
+    while not has_happened():
+        assert time.monotonic() < deadline, f"not in time: {has_happened.__name__}"
+        time.sleep(0.05)
