@@ -5,10 +5,7 @@ import server/members
 import server/saved_state { Tx }
 import server/verbs { Verbs }
 import ./access
-import ./state { database, State }
-
-// Other writers wait for a change, so one should edit at most 10,000 rows. Leaving a game edits 21.
-const max_games_left_at_once = 400
+import ./state { State, database, max_games_left_at_once }
 
 pub fn add_routes(edit router: http.Router<Text>) {
   router.write("POST /logout", log_out)

@@ -713,6 +713,50 @@ test "from the moment that a player's account is deleted, every game goes on wit
   })
 }
 
+type Part = runs | plays | stays_out
+type Parts = List<(Part, Progress)> where it.size <= 5
+
+// Di leaves. She has a part in some games, or none, and Ann plays in them all.
+test "a deleted account's games and hotels all go, and nothing else does, even after a kill" (
+  games: Parts,
+  is_killed: Bool,
+) with scenarios {
+  with_server(() => {
+    (di, tess) = (sign_up_trainer("di"), sign_up_trainer("tess"))
+    (ann, bo) = (sign_up("ann"), sign_up("bo"))
+    paths = games.map(((part, progress)) => match part {
+      :runs => play_until(progress, di, ann, bo)
+      :plays => play_until(progress, tess, ann, di)
+      :stays_out => play_until(progress, tess, ann, bo)
+    })
+
+    before = paths.map(path => ann.get(path).body)
+    expect di.delete("/me").status() == 204
+    if is_killed {
+      kill()
+      start([])
+    }
+
+    wait(1m)
+    var plans = 0, closings = 0
+    for i, (part, progress) in games {
+      seen = ann.get(paths[i])
+      if part is :runs {
+        expect seen.status() == 404
+      } else if part is :plays and progress == 0 {
+        expect texts_in(seen, "hotels", "name") == ["Alder"]
+      } else {
+        expect seen.body == before[i]
+        closings += max(progress - 1, 0)
+        if part is :stays_out { plans += progress }
+      }
+    }
+
+    expect stored_rows("plans").size == plans and stored_rows("closings").size == closings
+    expect stored_rows("appointments").size == 1
+  })
+}
+
 test "when a plan and two closings race, the round closes once, with the plan if it was accepted"
     with scenarios {
   with_server(() => {

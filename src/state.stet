@@ -51,6 +51,9 @@ pub const admin_role = 1
 
 const max_games_per_trainer = 200
 
+// Other writers wait for a change, so one should edit at most 10,000 rows. Leaving a game edits 21.
+pub const max_games_left_at_once = 400
+
 pub fn State.put_game(edit self, id: Str, take game: Game) { @games.put(id, Private(id, game)) }
 
 pub fn State.games_run_by(self, trainer: Str) -> List<Text> {
@@ -247,6 +250,17 @@ pub State is saved_state.Stored {
 
     kept_has_last_plans = tx.keeps_rule("a closing has each hotel's last plan", has_last_plans)
     proved require kept_has_last_plans
+
+    // A change that grew with a member's games would one day be too large to save, however often it
+    // was tried.
+    is_small = before.games.size() - games.size() <= 1
+      and before.games.count_by(it => it.player, tx.user_id)
+          - games.count_by(it => it.player, tx.user_id)
+        <= max_games_left_at_once
+
+    kept_is_small =
+      tx.keeps_rule("a change deletes at most one game, and leaves at most 400", is_small)
+    proved require kept_is_small
 
     tx.guard_rule(
       "a trainer has at most 200 games",

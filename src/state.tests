@@ -241,3 +241,21 @@ test "a trainer has at most 200 games" {
     state => for i in 0..201 { state.put_game("{i}", new_game()) },
   )
 }
+
+// Returns the rule that `user` would break by making this edit to each of `count` lobbies.
+fn broken_by_editing(count: Int, user: Str, make_edit: fn(edit State, Str)) -> Text? {
+  var before = State {}
+  for i in 0..count { before.put_game("{i}", game_at(:lobby)) }
+  broken_rule(before, user, state => for i in 0..count { make_edit(edit state, "{i}") })
+}
+
+test "a change deletes at most one game, and leaves at most 400" {
+  rule = "a change deletes at most one game, and leaves at most 400"
+  expect broken_by_editing(1, "tess", (state, id) => state.remove_game(id)) is none
+  expect broken_by_editing(2, "tess", (state, id) => state.remove_game(id)) == rule
+
+  var left = game_at(:lobby)
+  left.leave("bo")
+  expect broken_by_editing(400, "bo", (state, id) => state.put_game(id, left)) is none
+  expect broken_by_editing(401, "bo", (state, id) => state.put_game(id, left)) == rule
+}
