@@ -31,6 +31,8 @@
 17. A rematch changes nothing in the finished game, its report or its replays.
 18. A rematch starts with just the finished game's remaining players, each with their own hotel.
 19. A rematch plays exactly like any other game with its setup, seed, names and plans.
+20. Soon after an account is deleted, its games are gone and it plays in no others, however many
+    there are and however full memory is. Nothing of anyone else's goes with it.
 
 ## Other rules that a user would notice
 - Being appointed only matters for making a game, which includes a rematch. Whoever made one can run
@@ -64,9 +66,12 @@
 - Several hotels can each list the same traveler as a lost booking. A `shortfall` compares two
   bookings alone, so their sum is not a promise of what better prices would have earned.
 - Hotels with equal earnings share a rank, and earnings can be negative.
-- Deleting a trainer's account deletes their games, a moment later. Deleting a player's takes their
-  hotel out of a game that hasn't started. In one that has, the hotel goes on under the plan of its
-  last closed round. That's done at once in the player's 400 newest games, and soon after in others.
+- Deleting a trainer's account deletes their games one by one, within a minute. Deleting a player's
+  takes their hotel out of a game that hasn't started. In one that has, the hotel goes on under the
+  plan of its last closed round. That's done at once in the player's 400 newest games, and within a
+  minute in others.
+- When memory is full, `DELETE /me` can get 503 or 507 from someone who plays in hundreds of games.
+  Nothing is deleted then. The games that they run don't count toward that.
 - A replay's 404 comes before its 409, and both come before any 400 for its body.
 - In a replay's change, `null` gets 400. It doesn't count as leaving the field out.
 - A guest who cancels does so in the replay too, so they're never among a hotel's `guests`. If the

@@ -244,6 +244,17 @@ real report.
 Only tested: which refusal is given, that the code and the seed are fresh, that the new id has no
 plans or closings, and that a rematch gives the same results as a game that's set up by hand.
 
+**Deleting an account** (src/accounts.stet, src/state.stet). Proved:
+- The cleanup afterward only stops when the member runs no game, plays in none and has no
+  appointment.
+- It takes no game but those that they ran, and from the others just their own hotel and plans.
+- No change deletes more than one game, or takes a member out of more than 400. That's also checked
+  on every write.
+
+Only tested: that the cleanup runs and reaches its end, within a minute, even after a kill or with
+memory full. test/full_memory.py deletes a trainer whose games fill memory, and test/many_games.py a
+player who is in 12,002 games. Each cleanup took about a second.
+
 **Secrets** (src/privacy.stet). It's proved that no reply to a GET, not even a refusal, depends on:
 - Someone else's plan for a round, until a closing has opened it. The trainer can tell whether
   there is one, but not what's in it.
@@ -272,8 +283,7 @@ or a replay can read a game only through a reply that src/main.stet lists. Only 
 other players' sealed plans, and only a closing or a replay can draw a crowd. Only those two and the
 final report get to know who will cancel.
 
-Also only tested: the make-up of the crowd, the default seed, hotels' names, races, crashes, and
-that a player's hotels and a trainer's games go with their account.
+Also only tested: the make-up of the crowd, the default seed, hotels' names, races and crashes.
 
 test/run.py plays and audits the largest games through the built server, where a closing or a
 report took under 0.1 s. It also has all twenty players replay each of them at once, while another

@@ -7,6 +7,10 @@ import server/verbs { Verbs }
 import ./access
 import ./state { State, database, max_games_left_at_once }
 
+// The cleanup has to work when memory is full, which it doesn't at 400 games a time. Leaving this
+// many edits about as many rows as deleting the largest game does.
+const games_left_per_cleanup = 20
+
 pub fn add_routes(edit router: http.Router<Text>) {
   router.write("POST /logout", log_out)
 
@@ -17,39 +21,60 @@ pub fn add_routes(edit router: http.Router<Text>) {
     group.write("DELETE /me", leave)
   })
 
-  members.on_removed(edit router, database, remove_member)
+  database.background(edit router, operator => {
+    members.clean_up_removed(operator, database, clean_up)
+  })
 }
 
-// Takes the member out of the games that they play in, newest first. `remove_member` does any that
-// are too many for one change.
-fn give_up_hotels(edit state: State, tx: Tx) {
+// Deletes a part of what a removed member has left behind, and returns whether there may be more.
+// The library calls it as that member, soon after the account has gone, and again until it's done.
+fn clean_up(edit state: State, edit tx: Tx, _member_id: Str) -> Bool {
   claim if succeeds { has_only_lost(old state, state, tx.user_id) }
 
-  played = state.games.all_with_key(it => it.player, tx.user_id)
-  for id in played.reversed().limit(max_games_left_at_once).keys() {
-    leave_game(edit state, tx, id)
+  // It only stops when they run no game, play in none and have no appointment.
+  claim if succeeds and not result {
+    state.appointments.row(tx.user_id) is none and every id: Text {
+      not (state.saved_game(id) is some(game) and game.has_member(tx.user_id))
+    }
   }
-}
 
-// Deletes a removed member's appointment and the games that they ran, and takes them out of any
-// that they're still in. The library calls it as that member, soon after the account has gone.
-fn remove_member(edit state: State, edit tx: Tx, _member_id: Str) {
   if tx.members.get(tx.user_id) is not none { panic("the library has removed this member") }
 
-  for id in state.games.all_with_key(it => it.member, tx.user_id).keys() {
-    invariant has_only_lost(old state, state, tx.user_id)
+  // Their own games go first, since that's what frees memory.
+  if state.games_run_by(tx.user_id).first() is some(id) {
+    access.writer_for(state, tx, id).require_trainer()
+    state.remove_game(id)
+    return true
+  }
 
-    leave_game(edit state, tx, id)
+  if state.games.count_by(it => it.player, tx.user_id) > 0 {
+    give_up_hotels(edit state, tx, games_left_per_cleanup)
+    return true
   }
 
   state.appointments.remove(tx.user_id)
+  false
+}
+
+// Takes the member out of the newest games that they play in.
+fn give_up_hotels(edit state: State, tx: Tx, limit: Size) {
+  claim if succeeds { has_only_lost(old state, state, tx.user_id) }
+  claim if succeeds { has_left_at_most(limit, old state, state, tx.user_id) }
+
+  played = state.games.all_with_key(it => it.player, tx.user_id)
+  for done, id in played.reversed().limit(limit).keys() {
+    invariant has_left_at_most(done, old state, state, tx.user_id)
+
+    leave_game(edit state, tx, id)
+  }
 }
 
 fn leave_game(edit state: State, tx: Tx, id: Str) {
   claim if succeeds { has_only_lost(old state, state, tx.user_id) }
+  claim if succeeds { has_left_at_most(1, old state, state, tx.user_id) }
 
   viewer = access.writer_for(state, tx, id)
-  if viewer.is_trainer() { return state.remove_game(id) }
+  if viewer.is_trainer() { panic("a trainer doesn't play in their own game") }
 
   var game = viewer.game
   game.leave(tx.user_id)
@@ -63,6 +88,12 @@ fn leave_game(edit state: State, tx: Tx, id: Str) {
   }
 
   state.put_game(id, game)
+}
+
+spec fn has_left_at_most(count: Int, before: State, after: State, member: Str) -> Bool {
+  after.games.size() == before.games.size()
+    and after.games.rows_with(it => it.player, member).size()
+      >= before.games.rows_with(it => it.player, member).size() - count
 }
 
 // All that has gone is games that the member ran, and their hotel and plans in those they've left.
@@ -111,7 +142,7 @@ fn leave(caller: SignedIn<Text>, request: Request) -> Response {
 
   // The hotels go with the account, or a game could start or a round close with one still in play.
   database.write(request, caller, (state, tx) => {
-    give_up_hotels(edit state, tx)
+    give_up_hotels(edit state, tx, max_games_left_at_once)
     members.remove_account(edit tx, tx.user_id, members.as_self(), database)
     http.empty(204)
   })

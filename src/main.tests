@@ -757,6 +757,21 @@ test "a deleted account's games and hotels all go, and nothing else does, even a
   })
 }
 
+test "a game or a hotel that's made just as its member leaves goes too" with scenarios {
+  with_server(() => {
+    (class, di) = (class_in_lobby(), sign_up_trainer("di"))
+    statuses = simulate(only: [], () => tasks.map_index(3, i => match i {
+      0 => di.delete("/me").status()
+      1 => di.post("/games", `{"title":"June"}`).status()
+      else => open_hotel(di, class.code, "Damson").status()
+    }))
+
+    expect statuses[0] == 204 and statuses[1..].all(status => status is 201 | 401)
+    wait(1m)
+    expect class.hotel_names() == ["Alder", "Birch"] and stored_rows("games").size == 1
+  })
+}
+
 test "when a plan and two closings race, the round closes once, with the plan if it was accepted"
     with scenarios {
   with_server(() => {

@@ -16,6 +16,13 @@ pub data GameIndexes {
 
 pub GameIndexes is store.Indexes<Text, Private<Game>> {
   fn add_keys(edit self, _id: Text, stored: Private<Game>) {
+    claim every key: Text {
+      game = stored.read_for_index(@member)
+      @trainer.has(key) == ((old @trainer).has(key) or key == game.trainer)
+        and @player.has(key)
+          == ((old @player).has(key) or game.hotels.any(it => it.is_managed_by(key)))
+    }
+
     game = stored.read_for_index(@member)
     @code.add_unique(game.code)
     @trainer.add(game.trainer)

@@ -46,9 +46,9 @@ class Server:
         self.process.kill()
         self.process.wait()
 
-    def kill_and_restart(self):
+    def kill_and_restart(self, **settings):
         self.kill()
-        self.process = start(**self.settings)
+        self.process = start(**{**self.settings, **settings})
 
 
 class Refused(Exception):

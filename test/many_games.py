@@ -19,7 +19,7 @@ def hotel_names(trainer, path):
     return [hotel["name"] for hotel in call(trainer, "GET", path)["hotels"]]
 
 
-with Server():
+with Server() as server:
     admin = log_in("admin")
     uma = sign_up_trainer(admin, "uma")
     ann, bob, cy = map(sign_up, ["ann", "bob", "cy"])
@@ -45,3 +45,13 @@ with Server():
     call(uma, "POST", f"{started}/rounds/1/close")
     closed = call(uma, "GET", f"{started}/rounds/1")["hotels"]
     assert [hotel["prices"] for hotel in closed] == [[99] * 7, [150] * 7]
+
+    # The next player's cleanup has to be done with memory full. These games take about 130 MB.
+    call(players[1], "DELETE", "/me")
+    deadline = time.monotonic() + 60
+    server.kill_and_restart(STET_MEMORY="168M")
+
+    def next_player_has_left():
+        return hotel_names(*rematches[0]) == NAMES[2:]
+
+    wait_until(deadline, next_player_has_left)
