@@ -1678,3 +1678,20 @@ test "an old session needs the password to delete the account" with scenarios {
     expect ann.call("DELETE", "/me", `{"password":"ann password"}`).status() == 204
   })
 }
+
+fn delete_with(member: TestClient, password: Str) -> Reply {
+  member.call("DELETE", "/me", json.object().put("password", password).finish())
+}
+
+test "a wrong password deletes nothing, even just after logging in" with scenarios {
+  with_server(() => {
+    Class { path, tess, ann, bo, .. } = class_in_play()
+    expect is_forbidden(delete_with(tess, "not my password"), "bad_password")
+    wait(1m)
+    expect tess.get(path).status() == 200 and ann.get(path).status() == 200
+
+    expect delete_with(tess, "tess password").status() == 204
+    wait(1m)
+    expect ann.get(path).status() == 404 and bo.delete("/me").status() == 204
+  })
+}
