@@ -6,7 +6,8 @@ import tasks
 import server/access_test { Customer }
 import server/request_search
 import server/scenarios {
-  Reply, TestClient, anonymous, as_user, day, kill, set_disk_fault, start, stored_rows, wait,
+  BodyType, Reply, TestClient, anonymous, as_user, day, kill, move_clock, set_disk_fault, start,
+  stored_rows, wait,
 }
 import server/two_worlds
 import ./game { Seed }
@@ -1693,5 +1694,88 @@ test "a wrong password deletes nothing, even just after logging in" with scenari
     expect delete_with(tess, "tess password").status() == 204
     wait(1m)
     expect ann.get(path).status() == 404 and bo.delete("/me").status() == 204
+  })
+}
+
+// Each way to send a password that isn't Ann's, or that isn't even text.
+const wrong_passwords: List<(Text, BodyType)> = [
+  (`{"password":"Ann password"}`, :json),
+  (`{"password":"ann password "}`, :json),
+  (`{"password":" "}`, :json),
+  (`{"password":"\u0000"}`, :json),
+  (`{"password":12345678}`, :json),
+  (`{"password":false}`, :json),
+  (`{"password":["ann password"]}`, :json),
+  (`{"password":"bo password"}`, :form),
+  (` {"password":12345678}`, :form),
+  ("password=bo+password", :form),
+  ("password=+", :form),
+  ("password=bo+password", :text),
+]
+
+const no_passwords: List<(Text, BodyType)> = [
+  ("", :json),
+  (`{}`, :json),
+  (`{"password":null}`, :json),
+  (`{"password":""}`, :json),
+  ("password=", :form),
+]
+
+test "an account is deleted just by its own password, or by none in the first ten minutes"
+    with scenarios {
+  age = each(0s, 599s, 601s)
+  with_server(() => {
+    _ = sign_up("ann")
+    for (body, body_type) in wrong_passwords {
+      ann = log_in("ann")
+      wait(age)
+      expect is_forbidden(ann.call("DELETE", "/me", body, body_type), "bad_password")
+      expect ann.get("/games").status() == 200
+    }
+
+    for at, (body, body_type) in no_passwords {
+      member = sign_up("member{at}")
+      wait(age)
+      expect member.call("DELETE", "/me", body, body_type).status()
+        == if age < 10m { 204 } else { 403 }
+    }
+
+    ann = log_in("ann")
+    wait(age)
+    expect delete_with(ann, "ann password").status() == 204
+  })
+}
+
+// Returns the status of each of eight guesses that are sent at once, and how long they all took.
+fn guess_at(member: TestClient) -> (List<Int>, Int) {
+  began = Clock.now()
+  statuses = tasks.map_index(8, i => delete_with(member, "guess {i}").status())
+  (statuses.sorted(), (Clock.now() - began).seconds())
+}
+
+test "wrong guesses are limited in a new session as they are in an old one" with scenarios {
+  with_server(() => {
+    ann = sign_up("ann")
+    wait(1h)
+    in_old_session = guess_at(ann)
+    expect in_old_session.0.has(429) and guess_at(sign_up("bo")) == in_old_session
+  })
+}
+
+test "in an old session, an empty password is treated just as none is" with scenarios {
+  with_server(() => {
+    (ann, bo) = (sign_up("ann"), sign_up("bo"))
+    wait(1h)
+    without = List.filled_by(20, _ => copy ann.delete("/me").body)
+    wait(day)
+    expect List.filled_by(20, _ => copy delete_with(bo, "").body) == without
+  })
+}
+
+test "a wrong password deletes nothing after the clock has been set back" with scenarios {
+  with_server(() => {
+    ann = sign_up("ann")
+    move_clock(-5m)
+    expect is_forbidden(delete_with(ann, "a wrong guess"), "bad_password")
   })
 }
