@@ -81,8 +81,10 @@ at three quarters nobody can seal a plan or close a round.
 
 A plan's `prices`, `min_stays` and `overbook` each have seven values, from Monday to Sunday. Only
 `prices` is required. An error is `{"error": code, "message": text}`, and someone else's game is a
-404. A write to a game that repeats an `idempotency-key` header gets its first response. From ten
-minutes after logging in, `DELETE /me` needs the `password`.
+404. A write to a game that repeats an `idempotency-key` header gets its first response.
+
+From ten minutes after logging in, `DELETE /me` needs the `password`. One that's sent always has to
+be right, or else it gets 403 `bad_password` and counts as a wrong guess. An empty one counts as none.
 
 Leave `seed` out, or reuse one that the server drew. A player can find a small number or a date
 from their own bookings, and then knows who will come and who will cancel. A former player can also
@@ -245,6 +247,8 @@ Only tested: which refusal is given, that the code and the seed are fresh, that 
 plans or closings, and that a rematch gives the same results as a game that's set up by hand.
 
 **Deleting an account** (src/accounts.stet, src/state.stet). Proved:
+- No route removes an account unless the password that it read was found right, or it read none.
+  Reading the password from the body, and the ten minutes, are only tested.
 - The cleanup afterward only stops when the member runs no game, plays in none and has no
   appointment.
 - It takes no game but those that they ran, and from the others just their own hotel and plans.

@@ -1,5 +1,7 @@
 // Signing up, logging in and leaving.
-import server/account
+import error
+import json
+import server/account { Password }
 import server/http { Anyone, NoLimit, Request, Response, SignedIn }
 import server/members
 import server/saved_state { Tx }
@@ -135,10 +137,31 @@ fn log_out(caller: SignedIn<Text>, request: Request) -> Response {
   members.log_out(request, caller, database)
 }
 
-// Ten minutes after logging in, a member has to send their password to do this.
-fn leave(caller: SignedIn<Text>, request: Request) -> Response {
-  password = account.password_if_sent(request)
-  members.confirm_caller(request, caller, password, database, grace: 600s)
+// Returns the password that the request sends. An empty one counts as none.
+fn password_sent(request: Request, body: http.Body) -> Password? {
+  password = account.password_if_sent(request) else {
+    // The library also gives none for a password that isn't text, such as a JSON number.
+    sent = json.parse(body.bytes) catch _ { return none }
+    if not sent.at("password").has_value() { return none }
+    fail error.forbidden("the password is wrong", code: "bad_password")
+  }
+
+  // A Password can't be looked at, so it's read again as text. That fails if it has a NUL.
+  typed = account.text_if_sent(request, "password") catch _ { return password }
+  if typed == "" { none } else { password }
+}
+
+// A password that's sent has to be right. For ten minutes after logging in, none is needed.
+fn leave(caller: SignedIn<Text>, request: Request, body: http.Body) -> Response {
+  claim before members.remove_account(_, _, _, _) {
+    password_sent returned none or members.confirm_password returned _
+  }
+
+  if password_sent(request, body) is some(password) {
+    members.confirm_password(request, caller, password, database)
+  } else {
+    members.confirm_caller(request, caller, none, database, grace: 600s)
+  }
 
   // The hotels go with the account, or a game could start or a round close with one still in play.
   database.write(request, caller, (state, tx) => {

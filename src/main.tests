@@ -1779,3 +1779,12 @@ test "a wrong password deletes nothing after the clock has been set back" with s
     expect is_forbidden(delete_with(ann, "a wrong guess"), "bad_password")
   })
 }
+
+test "a password that has a NUL in it still deletes its account" with scenarios {
+  with_server(() => {
+    joined = anonymous().post("/join", "name=ann&password=ann%00password", :form)
+    ann = as_user("ann").with_login(joined)
+    wait(1h)
+    expect delete_with(ann, "ann\u{0}password").status() == 204
+  })
+}
