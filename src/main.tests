@@ -572,6 +572,34 @@ test "joining first, sealing first, waiting and revising all change nothing" wit
   })
 }
 
+// Returns the report of a game in which nobody seals anything, or none if the second name is taken.
+fn report_after_joining(tess: TestClient, joiners: [(TestClient, Text)]) -> Text? {
+  made = tess.post("/games", `{"title":"May","rooms":2,"rounds":2,"seed":4}`)
+  path = "/games/{made.text_at("id")}"
+  replies = joiners.map(((player, name)) => open_hotel(player, made.text_at("code"), name))
+  expect replies[0].status() == 201
+  if is_refused(replies[1], "name_taken") { return none }
+
+  for step in ["start", "rounds/1/close", "rounds/2/close"] { _ = tess.post("{path}/{step}", "") }
+  report = tess.get("{path}/report")
+  ["hotels.0", "hotels.1"]
+    .map(line => "{report.text_at("{line}.name")} {report.text_at("{line}.accounts.earnings")}")
+    .join(", ")
+}
+
+test "who joins second doesn't decide the winner, even with two odd Greek names" with scenarios {
+  with_server(() => {
+    (tess, ann, bo) = (sign_up_trainer("tess"), sign_up("ann"), sign_up("bo"))
+    for (anns, bos, expected) in [
+      ("Alder", "Birch", some("Alder 1500.00, Birch 1050.00")),
+      ("\u{1fb3} \u{301}", "\u{3b1}\u{3b9} \u{301}", none),
+    ] {
+      expect report_after_joining(tess, [(ann, anns), (bo, bos)]) == expected
+      expect report_after_joining(tess, [(bo, bos), (ann, anns)]) == expected
+    }
+  })
+}
+
 type Player = ann | bo
 type Town = may | june
 type Price = Int where 1 <= it <= 3
