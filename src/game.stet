@@ -90,11 +90,33 @@ pub fn Game.has_member(self, member: Str) -> Bool {
   member == @trainer or @hotel_of(member) is not none
 }
 
+spec fn is_in_order(hotels: [Hotel]) -> Bool {
+  every later, hotel in hotels {
+    every earlier in 0..later {
+      unicode.name_key(hotels[earlier].name) < unicode.name_key(hotel.name)
+    }
+  }
+}
+
+// The hotels whose names come before `key` are the first ones.
+proof fn earlier_names_are_first(hotels: [Hotel], key: Text) {
+  spec count = hotels.count(hotel => unicode.name_key(hotel.name) < key)
+
+  claim if is_in_order(hotels) {
+    every at, hotel in hotels { (unicode.name_key(hotel.name) < key) == (at < count) }
+  }
+
+  if not hotels.is_empty() { earlier_names_are_first(hotels[..hotels.size - 1], key) }
+}
+
 pub fn Game.join(edit self, member: Str, take name: NewName) {
   claim self == Game { ..old self, hotels: @hotels }
   claim if succeeds { member != @trainer and @stage is :lobby }
   claim @hotels.filter(it => not it.is_managed_by(member))
     == (old @hotels).filter(it => not it.is_managed_by(member))
+
+  // No two hotels tie for a position, so their names alone decide the order.
+  claim if is_in_order(old @hotels) { is_in_order(@hotels) }
 
   if member == @trainer { fail Refusal.is_trainer }  // They know the seed.
   if @hotel_of(member) is not none { fail Refusal.already_playing }
@@ -104,7 +126,30 @@ pub fn Game.join(edit self, member: Str, take name: NewName) {
 
   key = unicode.name_key(name)
   at = @hotels.count(hotel => unicode.name_key(hotel.name) < key)
+  proof earlier_names_are_first(@hotels, key)
   @hotels.insert(at, Hotel { name, manager: member })
+}
+
+// Proves that any two players make the same game whichever joins first, or else the second is
+// refused either way. Nothing calls it.
+pub fn order_of_joining_changes_nothing(
+  empty: Game,
+  ann: Str,
+  anns: NewName,
+  bo: Str,
+  bos: NewName,
+) -> Bool {
+  claim result
+
+  not empty.hotels.is_empty()
+    or empty.joined_by(ann, anns)?.joined_by(bo, bos)
+      == empty.joined_by(bo, bos)?.joined_by(ann, anns)
+}
+
+fn Game.joined_by(self, member: Str, name: NewName) -> Game? {
+  var game = self
+  game.join(member, name) catch _ { return none }
+  game
 }
 
 // After the start, the member's hotel stays in town, so that its guests keep their bookings.
