@@ -183,8 +183,12 @@ its account.
   round. Only the trainer moves a game on, one stage at a time, and its setup never changes.
 
 The last two are also checked on every write. The limit of 200 games is checked on every write, but
-isn't proved. Only tested: that joining takes the game's code, that a player gets just one hotel,
-and that the order of joining changes nothing.
+isn't proved.
+
+**Joining** (src/game.stet). It's proved that joining keeps a game's hotels in order of name, with no
+ties, and that its first two players make the same game whichever joins first, unless one is refused
+in both orders. Only tested: that the order of more players' joining changes nothing, that joining
+takes the game's code, and that a player gets just one hotel.
 
 **Booking** (src/market.stet, src/closing.stet). Proved:
 - Each booking is for its traveler's whole stay at one hotel, at the sum of that hotel's sealed

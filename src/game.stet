@@ -35,9 +35,11 @@ fn shows_nothing(char: Char) -> Bool {
 
 fn visible_part(text: Str) -> Text { unicode.split_where(text, shows_nothing).join("") }
 
-// Whether two names differ only in case, spacing or invisible characters.
+// Whether two names differ only in case, spacing or invisible characters. They're also compared
+// whole, since dropping a space can put an accent on a different letter in each.
 fn read_the_same(a: Str, b: Str) -> Bool {
-  unicode.name_key(visible_part(a)) == unicode.name_key(visible_part(b))
+  unicode.name_key(a) == unicode.name_key(b)
+    or unicode.name_key(visible_part(a)) == unicode.name_key(visible_part(b))
 }
 
 // What the trainer chooses when they make a game. Every hotel has the same number of rooms.
