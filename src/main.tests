@@ -455,6 +455,86 @@ test "an impossible plan is refused" with scenarios {
   })
 }
 
+// Ann manages Alder, and has sealed nothing. Its three rivals have sealed ordinary plans.
+fn class_of_four() -> Class {
+  (tess, ann, bo) = (sign_up_trainer("tess"), sign_up("ann"), sign_up("bo"))
+  class = Class { path: "", code: "", tess, ann, bo }.in_game(
+    tess.post("/games", `{"title":"May","rooms":20,"rounds":6,"seed":1}`)
+  )
+
+  rivals = [(bo, "Birch"), (sign_up("cal"), "Cedar"), (sign_up("el"), "Elm")]
+  _ = open_hotel(ann, class.code, "Alder")
+  for (player, name) in rivals { _ = open_hotel(player, class.code, name) }
+  expect class.start().status() == 200
+
+  plan = `{"prices":[140,130,140,160,210,290,140],"min_stays":[1,1,1,1,1,2,1],`
+    + `"overbook":[0,0,0,0,1,1,0]}`
+  for (player, _) in rivals {
+    expect player.put("{class.path}/rounds/1/plan", plan).status() == 200
+  }
+
+  class
+}
+
+// A plan that asks a cent for every night.
+fn giveaway(overbook: [Int]) -> Text {
+  `{"prices":[` + "0.01,".repeat(6) + `0.01],"overbook":` + json.encode(overbook) + "}"
+}
+
+fn is_over_the_limit(reply: Reply, rooms: Int) -> Bool {
+  reply.status() == 400
+    and reply.text_at("error") == "bad_request"
+    and reply.text_at("message").contains("at most {rooms},")
+}
+
+test "a hotel can't wipe out its rivals by overbooking more than its rooms" with scenarios {
+  with_server(() => {
+    (class, cy) = (class_of_four(), sign_up("cy"))
+    plan = "{class.path}/rounds/1/plan"
+    expect is_over_the_limit(class.ann.put(plan, giveaway([200; 7])), 20)
+    expect class.ann.put(plan, giveaway([20; 7])).status() == 200
+
+    for sunday in [21, 201, 1_000_000] {
+      too_many = giveaway([20, 20, 20, 20, 20, 20, sunday])
+      expect is_over_the_limit(class.ann.put(plan, too_many), 20)
+      expect is_refused(class.ann.put("{class.path}/rounds/2/plan", too_many), "round_not_open")
+      expect cy.put(plan, too_many).status() == 404
+      expect is_forbidden(class.tess.put(plan, too_many), "not_player")
+    }
+
+    expect class.ann.get(plan).json_at("overbook") == "[20,20,20,20,20,20,20]"
+    for round in 1..=6 { expect class.close(round).status() == 200 }
+    report = class.tess.get("{class.path}/report")
+    expect texts_in(report, "hotels", "name") == ["Birch", "Cedar", "Elm", "Alder"]
+    expect texts_in(report, "hotels", "accounts.earnings")
+      == ["17790.00", "17340.00", "17030.00", "-19398.61"]
+  })
+}
+
+test "a replay's change can't overbook by more than the rooms either" with scenarios {
+  with_server(() => {
+    (class, cy) = (class_of_four(), sign_up("cy"))
+    too_many = `{"hotel":"Birch","overbook":21}`
+    for round in 1..=6 {
+      expect is_refused(class.replay(class.tess, too_many), "not_finished")
+      expect class.close(round).status() == 200
+    }
+
+    most = `{"hotel":"Birch","overbook":20}`
+    for listed in [too_many, "{too_many},{most}", `{"hotel":"Birch","overbook":201}`] {
+      expect is_over_the_limit(class.replay(class.tess, listed), 20)
+      expect class.replay(cy, listed).status() == 404
+    }
+
+    expect class.replay(class.tess, most).status() == 200
+
+    largest = class.start_another(`{"title":"June","rooms":200}`)
+    plan = "{largest.path}/rounds/1/plan"
+    expect class.ann.put(plan, giveaway([200; 7])).status() == 200
+    expect is_over_the_limit(class.ann.put(plan, giveaway([201; 7])), 200)
+  })
+}
+
 test "a rival can't even tell whether Ann has sealed a plan" with scenarios {
   two_worlds.run(with_server, worlds => {
     Class { path, ann, bo, .. } = class_in_play()
