@@ -133,6 +133,13 @@ pub fn replayed_report(
         })
   }
 
+  // No change in it overbooks a night by more than the hotel's rooms.
+  claim if succeeds {
+    state.saved_game(id) is some(game) and every change in body.read().changes {
+      if change.overbook is some(count) { count <= game.setup.rooms }
+    }
+  }
+
   // It's a replay of this game, from all of its rounds, with the changes that were asked for.
   claim if succeeds {
     state.saved_game(id) is some(game) and any closings: List<Closing> {

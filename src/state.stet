@@ -210,6 +210,17 @@ pub State is saved_state.Stored {
       tx.keeps_rule("only its player changes a plan, while its round is open", plans_follow_rules)
     proved require kept_plans_follow_rules
 
+    // Plans that were saved before this rule may be over the limit, and stay in force.
+    overbooks_within_rooms = plans.all_changes(before.plans, ((id, _, player), _, now) => {
+      plan = now?.read(private_rows.read_as(player)) else return true
+      game = games.get(id)?.read(private_rows.read_as(id)) else return false
+      plan.overbook.all(count => count <= game.setup.rooms)
+    })
+
+    kept_within_rooms =
+      tx.keeps_rule("a new plan overbooks by at most the hotel's rooms", overbooks_within_rooms)
+    proved require kept_within_rooms
+
     // Bookings are only saved in closings, so this also keeps each guest's stay and price.
     closings_are_final = closings.all_changes(before.closings, ((id, _), was, _) => {
       was is none or not games.has(id)

@@ -170,6 +170,18 @@ test "only its player changes a plan, while its round is open" {
   expect allows(playing, "tess", state => state.remove_game("g"))
 }
 
+test "a new plan overbooks by at most the hotel's rooms" {
+  var plan = house_plan
+  count = each(2, 3, 200)
+  plan.overbook[each(0..7)] = count
+  broken = broken_rule(state_with(game_at(:open(1))), "ann", state => {
+    state.plans.put(("g", 1, "ann"), Private("ann", plan))
+  })
+
+  expect broken
+    == if count <= 2 { none } else { "a new plan overbooks by at most the hotel's rooms" }
+}
+
 fn put_closing(
   edit state: State,
   round: Int,
