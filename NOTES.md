@@ -34,6 +34,7 @@
 20. Soon after an account is deleted, its games are gone and it plays in no others, however many
     there are and however full memory is. Nothing of anyone else's goes with it.
 21. A request with a wrong password never deletes an account.
+22. No new plan, and no change in a replay, overbooks a night by more than the hotel's rooms.
 
 ## Other rules that a user would notice
 - Being appointed only matters for making a game, which includes a rematch. Whoever made one can run
@@ -53,6 +54,9 @@
 - A hotel that seals nothing keeps its last plan. Its first is 150 a night, with no minimum stay and
   no overbooking.
 - A plan is replaced whole, so leaving out `min_stays` or `overbook` resets it.
+- A plan that overbooks by too much gets its 400 after any 404, `not_player` or `round_not_open`.
+  Any other fault in a plan gets its 400 first.
+- A replay's change that overbooks by too much is refused even if a later change replaces it.
 - Lowering the overbooking cancels no booking. It only stops further sales of that night.
 - A trainer can't play in their own game, because they know the seed. They can use it again for
   another class.

@@ -92,7 +92,11 @@ use replays to learn the crowd of a seed that's used again, even while that game
 So don't reuse a seed if anyone in the class has played it, or could ask someone who has.
 
 A game has 2 to 20 hotels, 1 to 200 rooms in each, and 1 to 20 rounds. A price is 0.01 to 100,000,
-overbooking is at most 200 rooms a night, and a trainer may keep 200 games.
+and a trainer may keep 200 games.
+
+**A night's `overbook` is at most the game's `rooms`.** A plan or a replay's change with more gets
+400 `bad_request`, and the player's earlier plan stands. A plan that was saved before there was this
+limit stays in force until it's replaced, and in replays too.
 
 ## How the game works
 
@@ -172,17 +176,18 @@ appointing and withdrawing take effect on the member who's named, and that an ap
 its account.
 
 **Sealing and closing** (src/play.stet, src/state.stet). Proved:
-- Any player can seal while the round is open. That replaces their plan for that round, and changes
-  nothing else, so the game doesn't know who sealed first. The server's log does, but no closing
-  reads it.
+- Any player can seal while the round is open, unless they overbook by more than their rooms. That
+  replaces their plan for that round, and changes nothing else, so the game doesn't know who sealed
+  first. The server's log does, but no closing reads it.
 - The trainer can close the open round. What's saved depends only on the setup, the earlier
   closings and each hotel's last plan. A hotel that sealed nothing keeps the plan that it had.
 - No route saves a closing with any other plans, ends a round without its closing, or edits or
   removes a closing while its game exists. So a saved booking keeps its stay and its price.
 - No route lets anyone but its player change a plan while its game exists, or seal one outside its
   round. Only the trainer moves a game on, one stage at a time, and its setup never changes.
+- No route saves a new plan that overbooks a night by more than the game's rooms.
 
-The last two are also checked on every write. The limit of 200 games is checked on every write, but
+The last three are also checked on every write. The limit of 200 games is checked on every write, but
 isn't proved.
 
 **Joining** (src/game.stet). It's proved that joining keeps a game's hotels in order of name, with no
@@ -224,7 +229,8 @@ takes the game's code, and that a player gets just one hotel.
 
 **Replays** (src/changes.stet, src/replay.stet, src/guests.stet, src/replies.stet). Proved:
 - Once its body has been read, a replay is answered just when the game has finished, the caller
-  takes part in it, and each change is for a hotel and rounds that it has.
+  takes part in it, and each change is for a hotel and rounds that it has, and overbooks by no more
+  than its rooms.
 - In each round, each value in a hotel's plan is that of the last change that sets it there, or else
   the one that was really in force.
 - Each round closes as it would in a real game with that setup in which those plans were sealed, and

@@ -1,9 +1,9 @@
 // The choices that a replay makes differently, and the plans that come of them.
 import error
 import json { Json }
-import ./game { Hotel, Round }
+import ./game { Hotel, Rooms, Round }
 import ./money { Rate }
-import ./plan { Overbooking, Plan }
+import ./plan { Overbooking, Plan, require_within_rooms }
 import ./week { Day, Length, Night, night_count }
 
 type Nights = List<Day> where not it.is_empty(), "can't be empty"
@@ -42,10 +42,17 @@ spec fn Change.is_for(self, at: Int, hotels: [Hotel], own: Size?) -> Bool {
   }
 }
 
-pub spec fn Change.fits(self, hotels: [Hotel], round_count: Round, own: Size?) -> Bool {
+pub spec fn Change.fits(
+  self,
+  hotels: [Hotel],
+  rooms: Rooms,
+  round_count: Round,
+  own: Size?,
+) -> Bool {
   has_hotel = if @hotel is some(name) { hotels.any(it => it.name == name) } else { own is not none }
 
   has_hotel
+    and (@overbook else 0) <= rooms
     and if @rounds is some(rounds) {
       every round in rounds { round <= round_count }
     }
@@ -55,10 +62,11 @@ pub spec fn Change.fits(self, hotels: [Hotel], round_count: Round, own: Size?) -
 pub fn by_hotel(
   changes: [Change],
   hotels: [Hotel],
+  rooms: Rooms,
   round_count: Round,
   own: Size?,
 ) -> List<List<Change>> {
-  claim succeeds == every change in changes { change.fits(hotels, round_count, own) }
+  claim succeeds == every change in changes { change.fits(hotels, rooms, round_count, own) }
   claim if succeeds {
     result.size == hotels.size
       and every at, found in result { found == changes.filter(it => it.is_for(at, hotels, own)) }
@@ -70,6 +78,7 @@ pub fn by_hotel(
       fail error.bad_request("a change names a round that this game doesn't have")
     }
 
+    if change.overbook is some(count) { require_within_rooms(count, rooms) }
     grouped[change.hotel_in(hotels, own)].push(change)
   }
 

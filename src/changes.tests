@@ -27,10 +27,10 @@ test "the later change wins, but only where both set the same value" {
 
 test "a change is for the hotel that it names, or else the caller's own" {
   (own, alder) = (Change { price: 1 }, Change { price: 2, hotel: "Alder" })
-  expect by_hotel([own, alder], hotels, 2, 1) == [[alder], [own]]
-  expect by_hotel([own, alder, own], hotels, 2, 0) == [[own, alder, own], []]
-  expect by_hotel([alder], hotels, 2, none) == [[alder], []]
-  expect by_hotel([own], hotels, 2, none) fails error.Error { status: 400, .. }
+  expect by_hotel([own, alder], hotels, 5, 2, 1) == [[alder], [own]]
+  expect by_hotel([own, alder, own], hotels, 5, 2, 0) == [[own, alder, own], []]
+  expect by_hotel([alder], hotels, 5, 2, none) == [[alder], []]
+  expect by_hotel([own], hotels, 5, 2, none) fails error.Error { status: 400, .. }
 }
 
 test "a change can't name a hotel or a round that the game doesn't have" {
@@ -41,5 +41,11 @@ test "a change can't name a hotel or a round that the game doesn't have" {
     Change { price: 1, rounds: [2, 3, 1] },
   )
 
-  expect by_hotel([change], hotels, 2, 0) fails error.Error { status: 400, .. }
+  expect by_hotel([change], hotels, 5, 2, 0) fails error.Error { status: 400, .. }
+}
+
+test "a change can overbook by the hotel's rooms, and no more" {
+  (most, too_many) = (Change { overbook: 5 }, Change { overbook: each(6, 201, Int.max_value()) })
+  expect by_hotel([most], hotels, 5, 2, 0) == [[most], []]
+  expect by_hotel([too_many, most], hotels, 5, 2, 0) fails error.Error { status: 400, .. }
 }

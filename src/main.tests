@@ -973,7 +973,7 @@ test "the report's earnings can be worked out from what each round showed" with 
 test "the report shows the long bookings that an early, cheap sale kept out" with scenarios {
   with_server(() => {
     class = class_in_play()
-    only_saturday_fills: List<Int> = [200, 200, 200, 200, 200, 0, 200]
+    only_saturday_fills: List<Int> = [10, 10, 10, 10, 10, 0, 10]
     for round in 1..=3 {
       price = if round == 1 { 40 } else { 110 }
       plan = json.object().put("prices", List.filled(7, price)).put("overbook", only_saturday_fills)
@@ -1742,7 +1742,8 @@ fn play_small_game(title: Str, trainer: TestClient, players: [TestClient], close
   path = "/games/{made.text_at("id")}"
   _ = trainer.post("{path}/start", "")
   for round in 1..=2 {
-    _ = players[0].put("{path}/rounds/{round}/plan", flat(100))
+    plan = json.object().put("prices", List.filled(7, 100)).put("overbook", List.filled(7, 1))
+    _ = players[0].put("{path}/rounds/{round}/plan", plan.finish())
     if round <= closed { _ = trainer.post("{path}/rounds/{round}/close", "") }
   }
 

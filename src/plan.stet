@@ -1,10 +1,19 @@
 // What a player seals for a round. A plan has no time in it, so nothing can favor an early one.
+import error
 import json { Json }
+import ./game { Rooms }
 import ./money { Money, Rate }
 import ./week { Length, Stay, night_count }
 
-// How many bookings a hotel will take for one night beyond its rooms.
-pub type Overbooking = Int where 0 <= it <= 200
+// How many bookings a hotel will take for one night beyond its rooms. The limit depends on the
+// game, and a plan that was saved before there was one may be over it.
+pub type Overbooking = Int where it >= 0
+
+pub fn require_within_rooms(overbook: Overbooking, rooms: Rooms) {
+  if overbook > rooms {
+    fail error.bad_request("a night's overbook can be at most {rooms}, the hotel's number of rooms")
+  }
+}
 
 // Each field has a value for each night of the week.
 pub data Plan is Json {

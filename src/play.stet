@@ -5,15 +5,17 @@ import server/saved_state { Tx }
 import ./access
 import ./closing { Closing }
 import ./game { Game, Round }
-import ./plan { Plan, house_plan }
+import ./plan { Plan, house_plan, require_within_rooms }
 import ./state { State }
 
 pub fn seal(edit state: State, tx: Tx, id: Str, round: Round, plan: Plan) {
-  // Any player may seal for as long as the round is open, whatever anyone has sealed before.
+  // Any player may seal for as long as the round is open, whatever anyone has sealed before, so
+  // long as they overbook by no more than their rooms.
   claim succeeds
     == ((old state).saved_game(id) is some(game)
       and game.stage == :open(round)
-      and any hotel in game.hotels { hotel.manager is some(player) and player == tx.user_id })
+      and any hotel in game.hotels { hotel.manager is some(player) and player == tx.user_id }
+      and every count in plan.overbook { count <= game.setup.rooms })
 
   // It replaces that player's plan for that round, and leaves no other trace.
   claim if succeeds { state.saved_plan(id, round, tx.user_id) == plan }
@@ -23,6 +25,7 @@ pub fn seal(edit state: State, tx: Tx, id: Str, round: Round, plan: Plan) {
   viewer = access.writer_for(state, tx, id)
   viewer.require_player()
   viewer.game.require_open(round) catch refusal { fail refusal.to_error() }
+  for count in plan.overbook { require_within_rooms(count, viewer.game.setup.rooms) }
   state.plans.put((id, round, tx.user_id), Private(tx.user_id, plan))
 }
 

@@ -11,6 +11,7 @@ const names: List<Text> = ["Alder", "Birch", "Cedar"]
 // There are few prices, so that hotels and guests often tie.
 fn draw_price() -> Money { sim.one_of<Money>([60, 99.99, 150, 290]) }
 
+// Like a plan that was saved before there was a limit, this may overbook by more than the rooms.
 fn draw_plan() -> Plan {
   var plan = Plan { prices: [draw_price(); 7], overbook: [Sim.below(3); 7] }
   plan.prices[5] = draw_price()
@@ -22,12 +23,13 @@ fn maybe<T>(take value: T) -> T? {
   if Sim.below(2) == 0 { value } else { none }
 }
 
-fn draw_change(rounds: Round) -> Change {
+fn draw_change(setup: Setup) -> Change {
+  (rounds, overbook) = (setup.rounds, Sim.below(setup.rooms + 1))
   (price, min_stay) = (maybe(draw_price()), maybe(1 + Sim.below(3)))
   Change {
     price,
     min_stay,
-    overbook: if price is none and min_stay is none { Sim.below(4) } else { maybe(Sim.below(4)) },
+    overbook: if price is none and min_stay is none { overbook } else { maybe(overbook) },
     nights: maybe(List.filled_by(1 + Sim.below(4), _ => sim.one_of(Day.all))),
     rounds: if Sim.below(2) == 0 { none } else { [1 + Sim.below(rounds), 1 + Sim.below(rounds)] },
     hotel: maybe(sim.one_of(names)),
@@ -96,7 +98,7 @@ test "a replay is a second game with the changed plans, compared traveler by tra
   setup = Setup { rooms: 1 + Sim.below(3), rounds: 1 + Sim.below(4), compensation, seed }
   hotels = names.map(name => Hotel { name, manager: none })
   game = Game { title: "May", trainer: "tess", code: "CODE", setup, stage: :finished, hotels }
-  listed = List.filled_by(Sim.below(6), _ => draw_change(setup.rounds))
+  listed = List.filled_by(Sim.below(6), _ => draw_change(setup))
 
   var real = List<Closing>(), other = List<Closing>()
   for round in 1..=setup.rounds {
@@ -108,7 +110,8 @@ test "a replay is a second game with the changed plans, compared traveler by tra
     other.push(closing.close(setup, round, other, sealed))
   }
 
-  shown = of(hotels, setup, real, changes.by_hotel(listed, hotels, setup.rounds, 1)).hotels
+  shown =
+    of(hotels, setup, real, changes.by_hotel(listed, hotels, setup.rooms, setup.rounds, 1)).hotels
   expect shown.map(it => it.replayed.value) == report.of(game, other).hotels
   for was in report.of(game, real).hotels {
     line = shown.first_where(it => it.replayed.value.name == was.name) else panic("no line")

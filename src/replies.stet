@@ -129,7 +129,7 @@ pub fn replayed_report(
         and game.stage is :finished
         and game.has_member(caller.id)
         and every change in asked.changes {
-          change.fits(game.hotels, game.setup.rounds, game.hotel_of(caller.id))
+          change.fits(game.hotels, game.setup.rooms, game.setup.rounds, game.hotel_of(caller.id))
         })
   }
 
@@ -151,6 +151,7 @@ pub fn replayed_report(
           changes.by_hotel(
             body.read().changes,
             game.hotels,
+            game.setup.rooms,
             game.setup.rounds,
             game.hotel_of(caller.id),
           ),
@@ -161,6 +162,7 @@ pub fn replayed_report(
   viewer = access.viewer_for(state, caller, id)
   if viewer.game.stage is not :finished { fail Refusal.not_finished.to_error() }
   Game { hotels, setup, .. } = viewer.game
-  by_hotel = changes.by_hotel(body.read().changes, hotels, setup.rounds, viewer.hotel())
+  by_hotel =
+    changes.by_hotel(body.read().changes, hotels, setup.rooms, setup.rounds, viewer.hotel())
   replay.of(hotels, setup, access.closings(state, viewer), by_hotel)
 }
