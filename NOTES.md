@@ -1,9 +1,7 @@
 # Notes
 
 ## Open questions about the spec
-- May a trainer who is no longer appointed have a rematch? Its ticket refuses the trainer only until
-  the game has finished, but a rematch is a new game, and rule 10 lets no such member make one. Rule
-  10 is kept, so they get 403 `not_appointed`.
+None.
 
 ## Rules that must always hold
 1. A traveler gets every night of their stay at one hotel, or nothing.
