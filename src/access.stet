@@ -70,6 +70,10 @@ pub fn page_of_games(
 
 // Returns the id of the game that has this code, and the game, for someone who wants to join it.
 pub fn game_with_code(state: State, code: Str) -> (Text, Game) {
+  claim if succeeds {
+    state.saved_game(result.0) is some(saved) and identical(saved, result.1)
+  }
+
   (id, stored) = error.found(state.games.find(it => it.code, code))
   (id, error.found(stored.read(private_rows.read_as(id))))
 }

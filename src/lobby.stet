@@ -9,7 +9,7 @@ import ./game { Game, NewName, Rooms, Round, Seed, Setup }
 import ./money { Compensation }
 import ./rematch
 import ./replies { GameList, GameView, PageSize }
-import ./state { database }
+import ./state { database, may_change_game }
 
 pub fn add_routes(edit router: http.Router<Text>) {
   router.write("POST /games", create)
@@ -77,9 +77,14 @@ data NewHotel is Json { code: Text, name: NewName }
 fn join(caller: SignedIn<Text>, request: Request, new: NewHotel) -> Response {
   database.write(request, caller, (state, tx) => {
     (id, found) = access.game_with_code(state, new.code.upper_ascii())
+    spec before = state
     var game = found
     game.join(tx.user_id, new.name) catch refusal { fail refusal.to_error() }
     state.put_game(id, game)
+
+    // This is the store's rule for the edit, whose proof is steadier if it's taken by itself.
+    prove may_change_game(tx.user_id, before.saved_game(id), state.saved_game(id))
+    prove state.games.differs_only_at(before.games, id)
     Created(replies.game_view(state, access.writer_for(state, tx, id))).respond()
   })
 }

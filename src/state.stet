@@ -100,7 +100,7 @@ pub spec fn State.are_closings(self, closings: [Closing], id: Str, count: Int) -
   closings.size == count and every at, closed in closings { @saved_closing(id, at + 1) == closed }
 }
 
-fn may_change_game(user: Str, was: Game?, now: Game?) -> Bool {
+pub fn may_change_game(user: Str, was: Game?, now: Game?) -> Bool {
   match (was, now) {
     (none, some(game)) => game.trainer == user and game.stage is :lobby
     (some(game), none) => game.trainer == user
