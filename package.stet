@@ -6,5 +6,7 @@ limits src/main.stet
   may read $BACKUP_SENT
   // `including` lets an operator link a subfolder to another disk, which they name in MORE_DATA.
   may edit ($DATA or data) including $MORE_DATA
+  // That gives an `Operator`, which can act as anyone. The library's cleanup of accounts needs one.
+  only src/accounts may use saved_state.Database.background
   // The store's rules are only proved for changes that don't skip their proof.
   nobody may use saved_state.Tx.skip_proof
