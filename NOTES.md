@@ -73,8 +73,8 @@ None.
   takes their hotel out of a game that hasn't started. In one that has, the hotel goes on under the
   plan of its last closed round. That's done at once in the player's 400 newest games, and within a
   minute in others.
-- To `DELETE /me`, a `password` of `null` counts as none. One that isn't text, such as a number, gets
-  403 `bad_password`, but isn't counted as a guess.
+- To `DELETE /me`, a `password` of `null` counts as none. One that isn't text, such as a number,
+  gets 403 `bad_password`, but isn't counted as a guess.
 - When memory is full, `DELETE /me` can get 503 or 507 from someone who plays in hundreds of games.
   Nothing is deleted then. The games that they run don't count toward that.
 - A replay's 404 comes before its 409, and both come before any 400 for its body.

@@ -84,7 +84,7 @@ A plan's `prices`, `min_stays` and `overbook` each have seven values, from Monda
 404. A write to a game that repeats an `idempotency-key` header gets its first response.
 
 From ten minutes after logging in, `DELETE /me` needs the `password`. One that's sent always has to
-be right, or else it gets 403 `bad_password` and counts as a wrong guess. An empty one counts as none.
+be right, or else it gets 403 `bad_password` and counts as a wrong guess. An empty one is none.
 
 Leave `seed` out, or reuse one that the server drew. A player can find a small number or a date
 from their own bookings, and then knows who will come and who will cancel. A former player can also
@@ -187,12 +187,12 @@ its account.
   round. Only the trainer moves a game on, one stage at a time, and its setup never changes.
 - No route saves a new plan that overbooks a night by more than the game's rooms.
 
-The last three are also checked on every write. The limit of 200 games is checked on every write, but
-isn't proved.
+The last three are also checked on every write. The limit of 200 games is checked on every write,
+but isn't proved.
 
-**Joining** (src/game.stet). It's proved that joining keeps a game's hotels in order of name, with no
-ties, and that its first two players make the same game whichever joins first, unless one is refused
-in both orders. Only tested: that the order of more players' joining changes nothing, that joining
+**Joining** (src/game.stet). It's proved that joining keeps a game's hotels in order of name, with
+no ties. Its first two players make the same game whichever joins first, unless one is refused in
+both orders. Only tested: that the order of more players' joining changes nothing, that joining
 takes the game's code, and that a player gets just one hotel.
 
 **Booking** (src/market.stet, src/closing.stet). Proved:
@@ -267,7 +267,8 @@ plans or closings, and that a rematch gives the same results as a game that's se
 
 Only tested: that the cleanup runs and reaches its end, within a minute, even after a kill or with
 memory full. test/full_memory.py deletes a trainer whose games fill memory, and test/many_games.py a
-player who is in 12,002 games. Each cleanup took about a second.
+player who is in 12,002 games. Each cleanup took one or two seconds. slow/full_memory.py has the
+cases that take minutes, and is run by hand.
 
 **Secrets** (src/privacy.stet). It's proved that no reply to a GET, not even a refusal, depends on:
 - Someone else's plan for a round, until a closing has opened it. The trainer can tell whether
