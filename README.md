@@ -100,6 +100,8 @@ limit stays in force until it's replaced, and in replays too.
 
 ## How the game works
 
+- **A plan** stays in force until its player seals another. A hotel's first is 150 a night, with no
+  minimum stay and no overbooking. A player can't tell whether a rival has sealed one.
 - **The crowd** depends only on the seed, the round and the game's size. About five travelers come
   for each room in town. Early rounds bring mostly one-night stays, and later ones more long stays.
 - **Booking.** Each traveler has a budget for their whole stay, and would pay some extra for hotels
