@@ -12,32 +12,19 @@ import server/scenarios {
 import server/two_worlds
 import ./game { Seed }
 import ./money { Money }
+import ./scenes/helpers {
+  flat, game_ids, is_forbidden, is_refused, line_of, log_in, money_at, open_hotel, sign_up,
+  sign_up_trainer, texts_in,
+}
 
-fn with_server(scenario: fn()) {
+pub fn with_server(scenario: fn()) {
   scenarios.run(main, settings: ["ADMIN_NAME=admin", "ADMIN_PASSWORD=admin password"], scenario)
 }
 
-fn sign_up(name: Str) -> TestClient {
-  as_user(name).with_login(anonymous().post("/join", "name={name}&password={name}+password", :form))
-}
-
-fn log_in(name: Str) -> TestClient {
-  as_user(name)
-    .with_login(anonymous().post("/login", "name={name}&password={name}+password", :form))
-}
-
-fn sign_up_trainer(name: Str) -> TestClient {
-  trainer = sign_up(name)
-  expect log_in("admin").put("/trainers/{name}", "").status() == 204
-  trainer
-}
+pub fn with_server_and_no_admin(scenario: fn()) { scenarios.run(main, scenario) }
 
 // A game as its trainer, Tess, and two players see it. Ann manages Alder, and Bo manages Birch.
 data Class { path: Text, code: Text, tess: TestClient, ann: TestClient, bo: TestClient }
-
-fn open_hotel(player: TestClient, code: Str, name: Str) -> Reply {
-  player.post("/hotels", json.object().put("code", code).put("name", name).finish())
-}
 
 fn class_in_lobby() -> Class {
   (tess, ann, bo) = (sign_up_trainer("tess"), sign_up("ann"), sign_up("bo"))
@@ -54,85 +41,7 @@ fn class_in_play() -> Class {
   class
 }
 
-// A plan that asks one price for every night.
-fn flat(price: Int) -> Text { json.object().put("prices", List.filled(7, price)).finish() }
-
 fn Class.close(self, round: Int) -> Reply { @tess.post("{@path}/rounds/{round}/close", "") }
-
-fn is_refused(reply: Reply, code: Str) -> Bool {
-  reply.status() == 409 and reply.text_at("error") == code
-}
-
-test "only the admin appoints a member, or withdraws that" with scenarios {
-  with_server(() => {
-    (admin, tess, ann) = (log_in("admin"), sign_up("tess"), sign_up("ann"))
-    for _ in 0..2 { expect admin.put("/trainers/TESS", "").status() == 204 }
-
-    for method in ["PUT", "DELETE"] {
-      for name in ["ann", "tess", "admin", "nobody"] {
-        for member in [tess, ann] {
-          expect member.call(method, "/trainers/{name}", "").status() == 403
-        }
-      }
-
-      expect anonymous().call(method, "/trainers/ann", "").status() == 401
-      expect admin.call(method, "/trainers/nobody", "").status() == 404
-      expect is_refused(admin.call(method, "/trainers/Admin", ""), "is_admin")
-    }
-
-    expect admin.delete("/trainers/ann").status() == 204 and stored_rows("appointments").size == 1
-    for _ in 0..2 { expect admin.delete("/trainers/tess").status() == 204 }
-    expect stored_rows("appointments").is_empty()
-  })
-}
-
-test "the admin finds a member by just the spellings that they can log in by" with scenarios {
-  with_server(() => {
-    admin = log_in("admin")
-    for (name, spellings) in [
-      ("tess@example.com", ["Tess@Example.com", " tess@example.com ", "tess"]),
-      ("Émile Roy", ["e\u{301}mile roy", "Emile Roy", "Émile  Roy"]),
-      ("a%b?c#", ["A%B?C#", "\u{3000}a%b?c#", "a%b?c#\u{a0}"]),
-    ] {
-      login = json.object().put("name", name).put("password", "a long password").finish()
-      expect anonymous().post("/join", login).status() == 200
-      for spelling in spellings {
-        typed = json.object().put("name", spelling).put("password", "a long password").finish()
-        logs_in = anonymous().post("/login", typed).status() == 200
-        expect admin.put("/trainers/{spelling.percent_encode()}", "").status()
-          == if logs_in { 204 } else { 404 }
-      }
-    }
-
-    expect stored_rows("appointments").size == 3
-  })
-}
-
-test "a member who has the name in ADMIN_NAME doesn't become the admin" with scenarios {
-  with_server(() => {
-    (ann, _) = (sign_up("ann"), sign_up("tess"))
-    start(["ADMIN_NAME=ann", "ADMIN_PASSWORD=ann password"])
-    for client in [ann, log_in("ann")] { expect client.put("/trainers/tess", "").status() == 403 }
-    expect log_in("admin").put("/trainers/tess", "").status() == 204
-  })
-}
-
-test "a lost admin is replaced by starting with a new name" with scenarios {
-  with_server(() => {
-    _ = sign_up("tess")
-    expect log_in("admin").put("/trainers/tess", "").status() == 204
-    start(["ADMIN_PASSWORD=another password"])
-    expect anonymous().post("/login", "name=admin&password=another+password", :form).status() == 401
-
-    start(["ADMIN_NAME=root", "ADMIN_PASSWORD=root password"])
-    root = log_in("root")
-    expect is_refused(root.delete("/trainers/admin"), "is_admin")
-    expect log_in("admin").delete("/me").status() == 204
-    wait(1m)
-    expect stored_rows("appointments").size == 1
-    expect root.delete("/trainers/tess").status() == 204 and stored_rows("appointments").is_empty()
-  })
-}
 
 test "a deleted account leaves no appointment, even one that's made at that moment" with scenarios {
   with_server(() => {
@@ -144,125 +53,6 @@ test "a deleted account leaves no appointment, even one that's made at that mome
     expect statuses[0] is 204 | 404 and statuses[1] == 204
     wait(1m)
     expect stored_rows("appointments").is_empty()
-  })
-}
-
-// Tries to make a game. The only refusal may be for want of an appointment.
-fn makes_a_game(member: TestClient) -> Bool {
-  reply = member.post("/games", `{"title":"May"}`)
-  if reply.status() == 201 { return true }
-  expect reply.status() == 403 and reply.text_at("error") == "not_appointed"
-  false
-}
-
-test "an earlier admin keeps their rights until that account is deleted, along with its games"
-    with scenarios {
-  with_server(() => {
-    (thief, _) = (log_in("admin"), sign_up("tess"))
-    start(["ADMIN_NAME=root", "ADMIN_PASSWORD=root password"])
-    expect thief.put("/trainers/tess", "").status() == 204 and makes_a_game(thief)
-
-    expect log_in("admin").delete("/me").status() == 204
-    expect thief.delete("/trainers/tess").status() == 401
-    expect anonymous().post("/login", "name=admin&password=admin+password", :form).status() == 401
-    wait(1m)
-    expect stored_rows("games").is_empty()
-  })
-}
-
-test "a member can't make a game until they're appointed" with scenarios {
-  with_server(() => {
-    tess = sign_up("tess").with_header("idempotency-key", "k")
-    expect not makes_a_game(tess) and tess.post("/games", `{"rooms":0}`).status() == 403
-    expect tess.get("/games").int_at("games.size") == 0 and stored_rows("games").is_empty()
-
-    expect log_in("admin").put("/trainers/TESS", "").status() == 204
-    expect makes_a_game(tess)
-  })
-}
-
-test "a trainer whose appointment is withdrawn still runs, reads and deletes their game"
-    with scenarios {
-  with_server(() => {
-    class = class_in_lobby()
-    expect log_in("admin").delete("/trainers/tess").status() == 204
-    expect not makes_a_game(class.tess)
-
-    expect class.tess.post("{class.path}/start", "").status() == 200
-    for round in 1..=3 { expect class.close(round).status() == 200 }
-    expect class.tess.get(class.path).int_at("seed") == 987654321
-    expect class.tess.get("{class.path}/report").status() == 200
-    expect class.tess.delete(class.path).status() == 204
-  })
-}
-
-test "to the admin or another trainer, someone else's game doesn't exist" with scenarios {
-  with_server(() => {
-    class = class_in_play()
-    _ = class.close(1)
-    for outsider in [log_in("admin"), sign_up_trainer("tom")] {
-      expect outsider.get("/games").int_at("games.size") == 0
-      for (method, rest, body) in [
-        ("GET", "", ""),
-        ("GET", "/rounds/1", ""),
-        ("GET", "/rounds/2/plan", ""),
-        ("GET", "/report", ""),
-        ("PUT", "/rounds/2/plan", flat(1)),
-        ("POST", "/replay", `{"changes":[]}`),
-        ("POST", "/rematch", ""),
-        ("POST", "/start", ""),
-        ("POST", "/rounds/2/close", ""),
-        ("DELETE", "", ""),
-      ] {
-        expect outsider.call(method, "{class.path}{rest}", body).status() == 404
-      }
-    }
-  })
-}
-
-test "in someone else's game, the admin is a player like any other" with scenarios {
-  with_server(() => {
-    (class, admin) = (class_in_lobby(), log_in("admin"))
-    joined = open_hotel(admin, class.code, "Cedar")
-    expect joined.status() == 201 and not joined.contains("987654321")
-    expect admin.post("{class.path}/start", "").status() == 403
-    _ = class.tess.post("{class.path}/start", "")
-    expect admin.post("{class.path}/rounds/1/close", "").status() == 403
-    expect admin.delete(class.path).status() == 403
-  })
-}
-
-test "an appointment survives a restart with neither setting, and goes with its account"
-    with scenarios {
-  with_server(() => {
-    (tess, bob) = (sign_up_trainer("tess"), sign_up_trainer("bob"))
-    expect log_in("admin").delete("/trainers/tess").status() == 204
-    kill()
-    start(["ADMIN_NAME=", "ADMIN_PASSWORD="])
-    expect makes_a_game(bob) and makes_a_game(log_in("admin")) and not makes_a_game(tess)
-
-    expect bob.delete("/me").status() == 204
-    expect not makes_a_game(sign_up("bob"))
-  })
-}
-
-test "a server that has never had an admin starts, and lets nobody make a game" with scenarios {
-  scenarios.run(main, () => {
-    first = sign_up("admin")
-    expect not makes_a_game(first) and first.put("/trainers/admin", "").status() == 403
-  })
-}
-
-test "a game that races a withdrawal is saved just if it's accepted, and none is made after"
-    with scenarios {
-  with_server(() => {
-    (admin, tess) = (log_in("admin"), sign_up_trainer("tess"))
-    made = simulate(only: [], () => tasks.map_index(3, i => {
-      if i == 0 { expect admin.delete("/trainers/tess").status() == 204 }
-      makes_a_game(tess)
-    }))
-
-    expect not made[0] and stored_rows("games").size == made.count(it => it)
   })
 }
 
@@ -505,8 +295,8 @@ test "a hotel can't wipe out its rivals by overbooking more than its rooms" with
     expect class.ann.get(plan).json_at("overbook") == "[20,20,20,20,20,20,20]"
     for round in 1..=6 { expect class.close(round).status() == 200 }
     report = class.tess.get("{class.path}/report")
-    expect texts_in(report, "hotels", "name") == ["Birch", "Cedar", "Elm", "Alder"]
-    expect texts_in(report, "hotels", "accounts.earnings")
+    expect texts_in(report, "hotels", ["name"]) == ["Birch", "Cedar", "Elm", "Alder"]
+    expect texts_in(report, "hotels", ["accounts.earnings"])
       == ["17790.00", "17340.00", "17030.00", "-19398.61"]
   })
 }
@@ -853,7 +643,7 @@ test "a deleted account's games and hotels all go, and nothing else does, even a
       if part is :runs {
         expect seen.status() == 404
       } else if part is :plays and progress == 0 {
-        expect texts_in(seen, "hotels", "name") == ["Alder"]
+        expect texts_in(seen, "hotels", ["name"]) == ["Alder"]
       } else {
         expect seen.body == before[i]
         closings += max(progress - 1, 0)
@@ -916,15 +706,6 @@ test "whatever fails, an accepted plan counts, and a retry closes the round just
       expect class.tess.get(round).text_at("hotels.0.prices.0") == "99.00"
     }
   })
-}
-
-// Returns where a hotel is in the report of a game between two.
-fn line_of(report: Reply, name: Str) -> Text {
-  if report.text_at("hotels.0.name") == name { "hotels.0" } else { "hotels.1" }
-}
-
-fn money_at(reply: Reply, path: Str) -> Money {
-  Money.read(reply.text_at(path)) else panic("not money")
 }
 
 test "the report's earnings can be worked out from what each round showed" with scenarios {
@@ -1025,11 +806,6 @@ test "the report says whether each blamed guest stayed, canceled or was turned a
   })
 }
 
-// Returns the guest at `field` in each item of a list.
-fn texts_in(reply: Reply, list: Str, field: Str) -> List<Text> {
-  List.filled_by(reply.int_at("{list}.size"), i => reply.text_at("{list}.{i}.{field}"))
-}
-
 test "what became of each blamed sale agrees with the rounds and the accounts" (seed: Seed)
     with scenarios {
   with_server(() => {
@@ -1053,14 +829,14 @@ test "what became of each blamed sale agrees with the rounds and the accounts" (
       _ = tess.post("{path}/rounds/{round}/close", "")
       seen = tess.get("{path}/rounds/{round}")
       for hotel in 0..2 {
-        canceled += texts_in(seen, "hotels.{hotel}.books.canceled", "guest")
+        canceled += texts_in(seen, "hotels.{hotel}.books.canceled", ["guest"])
       }
     }
 
     report = ann.get("{path}/report")
     for line in ["hotels.0", "hotels.1"] {
-      turned_away = texts_in(report, "{line}.accounts.turned_away", "booking.guest")
-      for i, guest in texts_in(report, "{line}.lost_bookings", "sold.guest") {
+      turned_away = texts_in(report, "{line}.accounts.turned_away", ["booking.guest"])
+      for i, guest in texts_in(report, "{line}.lost_bookings", ["sold.guest"]) {
         outcome = report.text_at("{line}.lost_bookings.{i}.sold_outcome")
         expect (outcome == "canceled") == canceled.has(guest)
         expect (outcome == "turned_away") == turned_away.has(guest)
@@ -1416,9 +1192,7 @@ fn Class.ask_rematch(self, caller: TestClient) -> Reply { caller.post("{@path}/r
 
 fn Class.rematch(self) -> Class { @in_game(@ask_rematch(@tess)) }
 
-fn Class.hotel_names(self) -> List<Text> { texts_in(@tess.get(@path), "hotels", "name") }
-
-fn game_ids(member: TestClient) -> List<Text> { texts_in(member.get("/games"), "games", "id") }
+fn Class.hotel_names(self) -> List<Text> { texts_in(@tess.get(@path), "hotels", ["name"]) }
 
 // Ann's plan for round 1 is the only one that's ever sealed.
 fn class_for_rematch(closed: Int = 2) -> Class {
@@ -1435,10 +1209,6 @@ fn class_for_rematch(closed: Int = 2) -> Class {
   expect class.ann.put("{class.path}/rounds/1/plan", plan.finish()).status() == 200
   for round in 1..=closed { expect class.close(round).status() == 200 }
   class
-}
-
-fn is_forbidden(reply: Reply, code: Str) -> Bool {
-  reply.status() == 403 and reply.text_at("error") == code
 }
 
 test "only its trainer gets a game's rematch, and only once it has finished" with scenarios {
