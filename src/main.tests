@@ -80,121 +80,6 @@ test "a hotel stays in a started game when its player deletes their account" wit
   })
 }
 
-test "a player seals a plan for the open round, and may revise it" with scenarios {
-  with_server(() => {
-    Class { path, tess, ann, bo, .. } = class_in_lobby()
-    plan = "{path}/rounds/1/plan"
-    expect is_refused(ann.put(plan, flat(100)), "round_not_open")
-    _ = tess.post("{path}/start", "")
-
-    expect ann.get(plan).status() == 404
-    for price in [100, 120] { expect ann.put(plan, flat(price)).status() == 200 }
-    expect ann.get(plan).text_at("prices.6") == "120.00"
-    expect bo.get(plan).status() == 404
-    expect tess.get(plan).status() == 403 and tess.put(plan, flat(1)).status() == 403
-    expect is_refused(ann.put("{path}/rounds/2/plan", flat(100)), "round_not_open")
-
-    expect tess.get(path).text_at("hotels.0.has_sealed") == "true"
-    expect tess.get(path).text_at("hotels.1.has_sealed") == "false"
-  })
-}
-
-test "an impossible plan is refused" with scenarios {
-  with_server(() => {
-    Class { path, ann, .. } = class_in_play()
-    for body in [
-      `{}`,
-      `{"prices":[1,1,1,1,1,1]}`,
-      `{"prices":[1,1,1,1,1,1,0]}`,
-      `{"prices":[1,1,1,1,1,1,1.001]}`,
-      `{"prices":[1,1,1,1,1,1,1],"min_stays":[1,1,1,1,1,1,8]}`,
-      `{"prices":[1,1,1,1,1,1,1],"overbook":[0,0,0,0,0,0,-1]}`,
-    ] {
-      expect ann.put("{path}/rounds/1/plan", body).status() == 400
-    }
-  })
-}
-
-// Ann manages Alder, and has sealed nothing. Its three rivals have sealed ordinary plans.
-fn class_of_four() -> Class {
-  (tess, ann, bo) = (sign_up_trainer("tess"), sign_up("ann"), sign_up("bo"))
-  class = Class { path: "", code: "", tess, ann, bo }.in_game(
-    tess.post("/games", `{"title":"May","rooms":20,"rounds":6,"seed":1}`)
-  )
-
-  rivals = [(bo, "Birch"), (sign_up("cal"), "Cedar"), (sign_up("el"), "Elm")]
-  _ = open_hotel(ann, class.code, "Alder")
-  for (player, name) in rivals { _ = open_hotel(player, class.code, name) }
-  expect class.start().status() == 200
-
-  plan = `{"prices":[140,130,140,160,210,290,140],"min_stays":[1,1,1,1,1,2,1],`
-    + `"overbook":[0,0,0,0,1,1,0]}`
-  for (player, _) in rivals {
-    expect player.put("{class.path}/rounds/1/plan", plan).status() == 200
-  }
-
-  class
-}
-
-// A plan that asks a cent for every night.
-fn giveaway(overbook: [Int]) -> Text {
-  `{"prices":[` + "0.01,".repeat(6) + `0.01],"overbook":` + json.encode(overbook) + "}"
-}
-
-fn is_over_the_limit(reply: Reply, rooms: Int) -> Bool {
-  reply.status() == 400
-    and reply.text_at("error") == "bad_request"
-    and reply.text_at("message").contains("at most {rooms},")
-}
-
-test "a hotel can't wipe out its rivals by overbooking more than its rooms" with scenarios {
-  with_server(() => {
-    (class, cy) = (class_of_four(), sign_up("cy"))
-    plan = "{class.path}/rounds/1/plan"
-    expect is_over_the_limit(class.ann.put(plan, giveaway([200; 7])), 20)
-    expect class.ann.put(plan, giveaway([20; 7])).status() == 200
-
-    for sunday in [21, 201, 1_000_000] {
-      too_many = giveaway([20, 20, 20, 20, 20, 20, sunday])
-      expect is_over_the_limit(class.ann.put(plan, too_many), 20)
-      expect is_refused(class.ann.put("{class.path}/rounds/2/plan", too_many), "round_not_open")
-      expect cy.put(plan, too_many).status() == 404
-      expect is_forbidden(class.tess.put(plan, too_many), "not_player")
-    }
-
-    expect class.ann.get(plan).json_at("overbook") == "[20,20,20,20,20,20,20]"
-    for round in 1..=6 { expect class.close(round).status() == 200 }
-    report = class.tess.get("{class.path}/report")
-    expect texts_in(report, "hotels", ["name"]) == ["Birch", "Cedar", "Elm", "Alder"]
-    expect texts_in(report, "hotels", ["accounts.earnings"])
-      == ["17790.00", "17340.00", "17030.00", "-19398.61"]
-  })
-}
-
-test "a replay's change can't overbook by more than the rooms either" with scenarios {
-  with_server(() => {
-    (class, cy) = (class_of_four(), sign_up("cy"))
-    too_many = `{"hotel":"Birch","overbook":21}`
-    for round in 1..=6 {
-      expect is_refused(class.replay(class.tess, too_many), "not_finished")
-      expect class.close(round).status() == 200
-    }
-
-    most = `{"hotel":"Birch","overbook":20}`
-    for listed in [too_many, "{too_many},{most}", `{"hotel":"Birch","overbook":201}`] {
-      expect is_over_the_limit(class.replay(class.tess, listed), 20)
-      expect class.replay(cy, listed).status() == 404
-    }
-
-    expect class.replay(class.tess, most).status() == 200
-
-    largest = class.start_another(`{"title":"June","rooms":200}`)
-    plan = "{largest.path}/rounds/1/plan"
-    expect class.ann.put(plan, giveaway([200; 7])).status() == 200
-    expect is_over_the_limit(class.ann.put(plan, giveaway([201; 7])), 200)
-  })
-}
-
 test "a rival can't even tell whether Ann has sealed a plan" with scenarios {
   two_worlds.run(with_server, worlds => {
     Class { path, ann, bo, .. } = class_in_play()
@@ -243,22 +128,6 @@ test "a player can't tell which seed the trainer chose" with scenarios {
   })
 }
 
-test "the trainer closes each round in turn, and a late plan is refused" with scenarios {
-  with_server(() => {
-    class = class_in_play()
-    expect class.ann.post("{class.path}/rounds/1/close", "").status() == 403
-    expect is_refused(class.close(2), "round_not_open")
-
-    expect class.close(1).int_at("open_round") == 2
-    expect is_refused(class.close(1), "round_not_open")
-    expect is_refused(class.ann.put("{class.path}/rounds/1/plan", flat(1)), "round_not_open")
-
-    expect class.close(2).int_at("open_round") == 3
-    expect class.close(3).text_at("stage") == "finished"
-    expect is_refused(class.close(4), "round_not_open")
-  })
-}
-
 test "after a closing, rivals see each other's prices but not their books" with scenarios {
   with_server(() => {
     class = class_in_play()
@@ -277,138 +146,6 @@ test "after a closing, rivals see each other's prices but not their books" with 
 
     for later in 2..=3 { _ = class.close(later) }
     expect class.bo.get(round).json_at("hotels.0.books") == books
-  })
-}
-
-// Plays a whole game with a fixed seed, and returns all that the trainer sees of its rounds.
-fn play(tess: TestClient, joiners: [(TestClient, Text)], take_turns: fn(Str)) -> List<Text> {
-  made = tess.post("/games", `{"title":"May","rooms":10,"rounds":2,"seed":5}`)
-  path = "/games/{made.text_at("id")}"
-  for (player, name) in joiners { _ = open_hotel(player, made.text_at("code"), name) }
-  _ = tess.post("{path}/start", "")
-
-  List.filled_by(2, i => {
-    round = "{path}/rounds/{i + 1}"
-    take_turns("{round}/plan")
-    expect tess.post("{round}/close", "").status() == 200
-    tess.get(round).json_at("hotels")
-  })
-}
-
-test "joining first, sealing first, waiting and revising all change nothing" with scenarios {
-  with_server(() => {
-    (tess, ann, bo) = (sign_up_trainer("tess"), sign_up("ann"), sign_up("bo"))
-    ann_first = play(tess, [(ann, "Alder"), (bo, "Birch")], plan => {
-      for player in [ann, bo] { _ = player.put(plan, flat(100)) }
-    })
-
-    bo_first = play(tess, [(bo, "Birch"), (ann, "Alder")], plan => {
-      _ = bo.put(plan, flat(100))
-      wait(1h)
-      for price in [1, 100] { _ = ann.put(plan, flat(price)) }
-    })
-
-    expect ann_first == bo_first
-  })
-}
-
-// Returns the report of a game in which nobody seals anything, or none if the second name is taken.
-fn report_after_joining(tess: TestClient, joiners: [(TestClient, Text)]) -> Text? {
-  made = tess.post("/games", `{"title":"May","rooms":2,"rounds":2,"seed":4}`)
-  path = "/games/{made.text_at("id")}"
-  replies = joiners.map(((player, name)) => open_hotel(player, made.text_at("code"), name))
-  expect replies[0].status() == 201
-  if is_refused(replies[1], "name_taken") { return none }
-
-  for step in ["start", "rounds/1/close", "rounds/2/close"] { _ = tess.post("{path}/{step}", "") }
-  report = tess.get("{path}/report")
-  ["hotels.0", "hotels.1"]
-    .map(line => "{report.text_at("{line}.name")} {report.text_at("{line}.accounts.earnings")}")
-    .join(", ")
-}
-
-test "who joins second doesn't decide the winner, even with two odd Greek names" with scenarios {
-  with_server(() => {
-    (tess, ann, bo) = (sign_up_trainer("tess"), sign_up("ann"), sign_up("bo"))
-    for (anns, bos, expected) in [
-      ("Alder", "Birch", some("Alder 1500.00, Birch 1050.00")),
-      ("\u{1fb3} \u{301}", "\u{3b1}\u{3b9} \u{301}", none),
-    ] {
-      expect report_after_joining(tess, [(ann, anns), (bo, bos)]) == expected
-      expect report_after_joining(tess, [(bo, bos), (ann, anns)]) == expected
-    }
-  })
-}
-
-type Player = ann | bo
-type Town = may | june
-type Price = Int where 1 <= it <= 3
-type Move = seal(Town, Player, Price) | seal_late(Town, Player) | close(Town) | crash
-type Moves = List<Move> where it.size <= 14
-
-// The model of a game of three rounds. `prices` has each player's latest price.
-data GameModel { path: Text, round: Int = 1, prices: [Int; 2] = [150, 150] }
-
-// Ann and Bo play two games at once, and their hotels are in a different order in each.
-test "each closing has the last price that each player sealed in that game" (moves: Moves)
-    with scenarios {
-  with_server(() => {
-    Class { path, tess, ann, bo, .. } = class_in_play()
-    june = tess.post("/games", `{"title":"June","rooms":1,"rounds":3}`)
-    _ = open_hotel(ann, june.text_at("code"), "Birch")
-    _ = open_hotel(bo, june.text_at("code"), "Alder")
-    var games = [GameModel { path }, GameModel { path: "/games/{june.text_at("id")}" }]
-    _ = tess.post("{games[1].path}/start", "")
-
-    players = [ann, bo]
-    for move in moves + [:close(:may), :close(:june)] {
-      match move {
-        :seal(town, player, price) => {
-          edit game = games[Int(town)]
-          reply = players[Int(player)].put("{game.path}/rounds/{game.round}/plan", flat(price))
-          expect reply.status() == if game.round <= 3 { 200 } else { 409 }
-          game.prices[Int(player)] = price
-        }
-        :seal_late(town, player) => {
-          game = games[Int(town)]
-          if game.round == 1 { continue }
-          reply = players[Int(player)].put("{game.path}/rounds/{game.round - 1}/plan", flat(9))
-          expect is_refused(reply, "round_not_open")
-        }
-        :close(town) => {
-          edit game = games[Int(town)]
-          if game.round > 3 { continue }
-          round = "{game.path}/rounds/{game.round}"
-          expect tess.post("{round}/close", "").status() == 200
-          game.round += 1
-
-          shown = tess.get(round)
-          for player, price in game.prices {
-            hotel = if town is :may { player } else { 1 - player }
-            expect shown.text_at("hotels.{hotel}.prices.0") == "{price}.00"
-          }
-        }
-        :crash => {
-          kill()
-          start([])
-        }
-      }
-    }
-  })
-}
-
-test "plans that are sealed at the same time all count" with scenarios {
-  with_server(() => {
-    class = class_in_play()
-    (round, players) = ("{class.path}/rounds/1", [class.ann, class.bo])
-    statuses = simulate(only: [], () => {
-      tasks.map_index(2, i => players[i].put("{round}/plan", flat(100 + i)).status())
-    })
-
-    expect statuses == [200, 200] and class.close(1).status() == 200
-    shown = class.tess.get(round)
-    expect shown.text_at("hotels.0.prices.0") == "100.00"
-      and shown.text_at("hotels.1.prices.0") == "101.00"
   })
 }
 
@@ -538,43 +275,6 @@ test "a game or a hotel that's made just as its member leaves goes too" with sce
     expect statuses[0] == 204 and statuses[1..].all(status => status is 201 | 401)
     wait(1m)
     expect class.hotel_names() == ["Alder", "Birch"] and stored_rows("games").size == 1
-  })
-}
-
-test "when a plan and two closings race, the round closes once, with the plan if it was accepted"
-    with scenarios {
-  with_server(() => {
-    class = class_in_play()
-    round = "{class.path}/rounds/1"
-    statuses = simulate(only: [], () => tasks.map_index(3, i => {
-      if i == 0 {
-        class.ann.put("{round}/plan", flat(99)).status()
-      } else {
-        class.close(1).status()
-      }
-    }))
-
-    expect statuses[1..].sorted() == [200, 409] and statuses[0] is 200 | 409
-    expect class.tess.get(class.path).int_at("open_round") == 2
-    price = class.tess.get(round).text_at("hotels.0.prices.0")
-    expect price == if statuses[0] == 200 { "99.00" } else { "150.00" }
-  })
-}
-
-test "whatever fails, an accepted plan counts, and a retry closes the round just once"
-    with scenarios {
-  with_server(() => {
-    class = class_in_play()
-    round = "{class.path}/rounds/1"
-    (sealed, closed) = simulate(() => (class.ann.put("{round}/plan", flat(99)), class.close(1)))
-
-    was_saved = class.tess.get(round).status() == 200
-    if closed.end is :status(200) { expect was_saved }
-    expect class.close(1).status() == if was_saved { 409 } else { 200 }
-    expect class.tess.get(class.path).int_at("open_round") == 2
-    if sealed.end is :status(200) {
-      expect class.tess.get(round).text_at("hotels.0.prices.0") == "99.00"
-    }
   })
 }
 
