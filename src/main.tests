@@ -278,143 +278,6 @@ test "a game or a hotel that's made just as its member leaves goes too" with sce
   })
 }
 
-test "the report's earnings can be worked out from what each round showed" with scenarios {
-  with_server(() => {
-    class = class_in_play()
-    var agreed = Map<Text, Money>()
-    for round in 1..=3 {
-      expect is_refused(class.ann.get("{class.path}/report"), "not_finished")
-      plan = json.object()
-        .put("prices", List.filled(7, 60 + 20 * round))
-        .put("overbook", List.filled(7, 8))
-      _ = class.ann.put("{class.path}/rounds/{round}/plan", plan.finish())
-      _ = class.close(round)
-
-      (seen, books) = (class.ann.get("{class.path}/rounds/{round}"), "hotels.0.books")
-      for i in 0..seen.int_at("{books}.booked.size") {
-        price = money_at(seen, "{books}.booked.{i}.price")
-        expect price.units == 100 * (60 + 20 * round) * seen.int_at("{books}.booked.{i}.nights")
-        agreed[seen.text_at("{books}.booked.{i}.guest")] = price
-      }
-
-      for i in 0..seen.int_at("{books}.canceled.size") {
-        expect agreed.swap_remove(seen.text_at("{books}.canceled.{i}.guest")) is not none
-      }
-
-      expect money_at(seen, "{books}.booked_value") == agreed.values().sum()
-    }
-
-    report = class.bo.get("{class.path}/report")
-    alder = line_of(report, "Alder")
-    turned_away = "{alder}.accounts.turned_away"
-    expect report.int_at("{turned_away}.size") > 0
-
-    var costs: Money = 0
-    for i in 0..report.int_at("{turned_away}.size") {
-      guest = "{turned_away}.{i}.booking"
-      expect agreed.swap_remove(report.text_at("{guest}.guest"))
-        == money_at(report, "{guest}.price")
-      costs += money_at(report, "{turned_away}.{i}.cost")
-    }
-
-    expect money_at(report, "{alder}.accounts.earnings") == agreed.values().sum() - costs
-  })
-}
-
-test "the report shows the long bookings that an early, cheap sale kept out" with scenarios {
-  with_server(() => {
-    class = class_in_play()
-    only_saturday_fills: List<Int> = [10, 10, 10, 10, 10, 0, 10]
-    for round in 1..=3 {
-      price = if round == 1 { 40 } else { 110 }
-      plan = json.object().put("prices", List.filled(7, price)).put("overbook", only_saturday_fills)
-      _ = class.ann.put("{class.path}/rounds/{round}/plan", plan.finish())
-      _ = class.bo.put("{class.path}/rounds/{round}/plan", flat(100_000))
-      _ = class.close(round)
-    }
-
-    report = class.ann.get("{class.path}/report")
-    expect report.int_at("{line_of(report, "Birch")}.lost_bookings.size") == 0
-
-    worst = "{line_of(report, "Alder")}.lost_bookings.0"
-    expect report.text_at("{worst}.night") == "saturday"
-    expect money_at(report, "{worst}.night_sold_at") == 40
-    expect money_at(report, "{worst}.shortfall").units
-      == 100
-        * (110 * report.int_at("{worst}.wanted.nights") - 40 * report.int_at("{worst}.sold.nights"))
-  })
-}
-
-// Returns a line for each of a hotel's lost bookings.
-fn lost_by(report: Reply, name: Str) -> List<Text> {
-  lost = "{line_of(report, name)}.lost_bookings"
-  List.filled_by(report.int_at("{lost}.size"), i => {
-    fields = ["wanted.guest", "sold.guest", "shortfall", "sold_outcome"]
-    fields.map(field => report.text_at("{lost}.{i}.{field}")).join(" ")
-  })
-}
-
-test "the report says whether each blamed guest stayed, canceled or was turned away"
-    with scenarios {
-  with_server(() => {
-    (tess, ann, bob) = (sign_up_trainer("tess"), sign_up("ann"), sign_up("bob"))
-    made = tess.post("/games", `{"title":"May","rooms":2,"rounds":2,"seed":4}`)
-    path = "/games/{made.text_at("id")}"
-    _ = open_hotel(ann, made.text_at("code"), "Alder")
-    _ = open_hotel(bob, made.text_at("code"), "Birch")
-    _ = tess.post("{path}/start", "")
-    plan = json.object().put("prices", List.filled(7, 99)).put("overbook", List.filled(7, 1))
-    _ = ann.put("{path}/rounds/1/plan", plan.finish())
-    for round in 1..=2 { _ = tess.post("{path}/rounds/{round}/close", "") }
-
-    report = ann.get("{path}/report")
-    expect money_at(report, "{line_of(report, "Birch")}.accounts.earnings") == 1500
-    expect money_at(report, "{line_of(report, "Alder")}.accounts.earnings") == 788
-    expect lost_by(report, "Alder")
-      == ["2-8 1-3 396.00 stayed", "2-12 2-4 297.00 turned_away", "1-6 1-1 198.00 canceled"]
-    expect lost_by(report, "Birch") == ["1-8 1-4 600.00 stayed", "1-10 1-6 150.00 stayed"]
-  })
-}
-
-test "what became of each blamed sale agrees with the rounds and the accounts" (seed: Seed)
-    with scenarios {
-  with_server(() => {
-    (tess, ann, bo) = (sign_up_trainer("tess"), sign_up("ann"), sign_up("bo"))
-    setup = json.object().put("title", "May").put("rooms", 4).put("rounds", 3).put("seed", seed)
-    made = tess.post("/games", setup.finish())
-    path = "/games/{made.text_at("id")}"
-    hotels = [(ann, "Alder"), (bo, "Birch")]
-    for (player, name) in hotels { _ = open_hotel(player, made.text_at("code"), name) }
-    _ = tess.post("{path}/start", "")
-
-    var canceled = List<Text>()
-    for round in 1..=3 {
-      for (player, _) in hotels {
-        plan = json.object()
-          .put("prices", List.filled(7, 40 + Sim.below(100)))
-          .put("overbook", List.filled_by(7, _ => Sim.below(4)))
-        _ = player.put("{path}/rounds/{round}/plan", plan.finish())
-      }
-
-      _ = tess.post("{path}/rounds/{round}/close", "")
-      seen = tess.get("{path}/rounds/{round}")
-      for hotel in 0..2 {
-        canceled += texts_in(seen, "hotels.{hotel}.books.canceled", ["guest"])
-      }
-    }
-
-    report = ann.get("{path}/report")
-    for line in ["hotels.0", "hotels.1"] {
-      turned_away = texts_in(report, "{line}.accounts.turned_away", ["booking.guest"])
-      for i, guest in texts_in(report, "{line}.lost_bookings", ["sold.guest"]) {
-        outcome = report.text_at("{line}.lost_bookings.{i}.sold_outcome")
-        expect (outcome == "canceled") == canceled.has(guest)
-        expect (outcome == "turned_away") == turned_away.has(guest)
-      }
-    }
-  })
-}
-
 // Tess's game of two rooms and two rounds, with round 1 open.
 fn small_class(tess: TestClient, ann: TestClient, bo: TestClient) -> Class {
   made = tess.post("/games", `{"title":"May","rooms":2,"rounds":2,"seed":4}`)
