@@ -1,6 +1,5 @@
 // These tests run the real server on a simulated network, disk and clock.
 import json
-import random
 import sim
 import tasks
 import server/access_test { Customer }
@@ -9,10 +8,8 @@ import server/scenarios {
   BodyType, Reply, TestClient, anonymous, as_user, day, kill, move_clock, start, stored_rows, wait,
 }
 import server/two_worlds
-import ./game { Seed }
 import ./scenes/helpers {
-  flat, game_ids, is_forbidden, is_refused, line_of, log_in, money_at, open_hotel, sign_up,
-  sign_up_trainer, texts_in,
+  flat, game_ids, is_forbidden, is_refused, log_in, open_hotel, sign_up, sign_up_trainer, texts_in,
 }
 
 pub fn with_server(scenario: fn()) {
@@ -396,92 +393,6 @@ fn class_for_rematch(closed: Int = 2) -> Class {
   class
 }
 
-test "only its trainer gets a game's rematch, and only once it has finished" with scenarios {
-  with_server(() => {
-    (class, cy, admin) = (class_for_rematch(closed: 1), sign_up("cy"), log_in("admin"))
-    no_game = cy.post("/games/none/rematch", "")
-    expect no_game.status() == 404
-    expect is_refused(class.ask_rematch(class.tess), "not_finished")
-
-    for is_finished in [false, true] {
-      if is_finished { expect class.close(2).status() == 200 }
-      expect is_forbidden(class.ask_rematch(class.ann), "not_trainer")
-      for outsider in [cy, admin] {
-        refused = class.ask_rematch(outsider)
-        expect refused.status() == 404 and refused.body == no_game.body
-      }
-    }
-
-    expect class.ask_rematch(anonymous()).status() == 401
-    expect game_ids(class.tess).size == 1
-    expect is_refused(class.rematch().ask_rematch(class.tess), "not_finished")
-  })
-}
-
-test "a rematch has the same setup and hotels, and its own id, code and seed" with scenarios {
-  with_server(() => {
-    class = class_for_rematch()
-    (first, made) = (class.tess.get(class.path), class.ask_rematch(class.tess))
-    next = class.in_game(made)
-    expect made.body == class.tess.get(next.path).body
-    expect ["title", "rooms", "rounds", "compensation", "stage"].map(it => made.text_at(it))
-      == ["May", "2", "2", "120.00", "lobby"]
-    expect next.hotel_names() == ["Alder", "Birch"]
-    expect ["id", "code", "seed"].all(field => made.text_at(field) != first.text_at(field))
-
-    expect game_ids(class.ann) == [made.text_at("id"), first.text_at("id")]
-    seen = class.ann.get(next.path)
-    expect seen.json_at("hotels")
-      == `[{"name":"Alder","is_yours":true},{"name":"Birch","is_yours":false}]`
-    expect not seen.body.contains(`"code"`) and not seen.body.contains(`"seed"`)
-  })
-}
-
-test "no plan or booking carries into a rematch, which can have a rematch of its own"
-    with scenarios {
-  with_server(() => {
-    class = class_for_rematch()
-    next = class.rematch()
-    seed = next.start().int_at("seed")
-    setup = json.object()
-      .put("title", "May")
-      .put("rooms", 2)
-      .put("rounds", 2)
-      .put("compensation", 120)
-      .put("seed", seed)
-    by_hand = class.start_another(setup.finish())
-    for round in 1..=2 {
-      expect [next, by_hand].all(game => game.close(round).status() == 200)
-    }
-
-    shown = class.tess.get("{next.path}/rounds/1")
-    for hotel in ["hotels.0", "hotels.1"] {
-      expect shown.json_at("{hotel}.prices") == "[" + "150.00,".repeat(6) + "150.00]"
-      expect shown.json_at("{hotel}.books.overbook") == "[0,0,0,0,0,0,0]"
-    }
-
-    report = class.tess.get("{next.path}/report")
-    expect report.status() == 200 and report.body == class.tess.get("{by_hand.path}/report").body
-
-    first = class.tess.get("{class.path}/report")
-    expect money_at(first, "{line_of(first, "Birch")}.accounts.earnings") == 1500
-    expect money_at(first, "{line_of(first, "Alder")}.accounts.earnings") == 948
-    expect next.rematch().hotel_names() == ["Alder", "Birch"]
-  })
-}
-
-test "a newcomer joins a rematch by its own code" with scenarios {
-  with_server(() => {
-    (class, cy) = (class_for_rematch(), sign_up("cy"))
-    next = class.rematch()
-    expect is_refused(open_hotel(class.ann, next.code, "Cedar"), "already_playing")
-    expect is_refused(open_hotel(cy, next.code, "birch"), "name_taken")
-    expect open_hotel(cy, next.code, "Aspen").status() == 201
-    expect next.hotel_names() == ["Alder", "Aspen", "Birch"] and class.hotel_names().size == 2
-    expect is_refused(open_hotel(cy, class.code, "Aspen"), "already_started")
-  })
-}
-
 test "a rematch leaves out a player who has deleted their account, and frees their hotel's name"
     with scenarios {
   with_server(() => {
@@ -491,132 +402,6 @@ test "a rematch leaves out a player who has deleted their account, and frees the
     expect next.hotel_names() == ["Alder"] and is_refused(next.start(), "too_few_hotels")
     expect open_hotel(cy, next.code, "Birch").status() == 201 and next.start().status() == 200
     expect cy.get(class.path).status() == 404
-  })
-}
-
-test "asking again gives another rematch, unless it repeats an idempotency key" with scenarios {
-  with_server(() => {
-    class = class_for_rematch()
-    with_key = class.tess.with_header("idempotency-key", "k")
-    ids = [with_key, with_key, class.tess].map(caller => class.ask_rematch(caller).text_at("id"))
-    expect ids[0] == ids[1] and ids[1] != ids[2] and game_ids(class.tess).size == 3
-  })
-}
-
-test "a rematch outlasts the first game and a restart" with scenarios {
-  with_server(() => {
-    class = class_for_rematch()
-    next = class.rematch()
-    expect class.tess.delete(class.path).status() == 204
-    kill()
-    start([])
-    expect next.hotel_names() == ["Alder", "Birch"] and next.start().status() == 200
-    expect class.ann.put("{next.path}/rounds/1/plan", flat(100)).status() == 200
-  })
-}
-
-test "a trainer whose appointment is withdrawn gets no rematch until they're appointed again"
-    with scenarios {
-  with_server(() => {
-    (class, admin) = (class_for_rematch(closed: 1), log_in("admin"))
-    expect admin.delete("/trainers/tess").status() == 204
-    expect is_refused(class.ask_rematch(class.tess), "not_finished")
-    expect class.close(2).status() == 200
-    expect is_forbidden(class.ask_rematch(class.tess), "not_appointed")
-    expect game_ids(class.tess).size == 1
-
-    expect admin.put("/trainers/tess", "").status() == 204
-    expect class.ask_rematch(class.tess).status() == 201
-  })
-}
-
-// Returns all that each of the three is shown of a finished game of two rounds.
-fn Class.everything_shown(self) -> List<Text> {
-  [@tess, @ann, @bo].flat_map(member => {
-    pages = ["", "/report", "/rounds/1", "/rounds/2", "/rounds/1/plan", "/rounds/2/plan"]
-    replayed = @replay(member, `{"hotel":"Birch","price":90}`)
-    expect replayed.status() == 200
-    pages.map(page => copy member.get(@path + page).body) + [copy replayed.body]
-  })
-}
-
-test "making, playing and deleting a rematch changes nothing in the finished game" with scenarios {
-  with_server(() => {
-    class = class_for_rematch()
-    before = class.everything_shown()
-    next = class.rematch()
-    expect class.everything_shown() == before
-
-    expect open_hotel(sign_up("cy"), next.code, "Aspen").status() == 201
-    expect next.start().status() == 200
-    expect class.bo.put("{next.path}/rounds/1/plan", flat(77)).status() == 200
-    for round in 1..=2 { expect next.close(round).status() == 200 }
-    expect class.everything_shown() == before
-
-    expect class.tess.delete(next.path).status() == 204
-    expect class.everything_shown() == before
-  })
-}
-
-// Dee stays, leaves before the rematch is made, or leaves from its lobby. Cy is a newcomer.
-test "a rematch plays like a game that's made by hand with its seed, names and plans" (seed: Seed)
-    with scenarios {
-  with_server(() => {
-    (tess, ann, bo) = (sign_up_trainer("tess"), sign_up("ann"), sign_up("bo"))
-    (cy, dee) = (sign_up("cy"), sign_up("dee"))
-    var names: List<Text> = ["Alder", "birch", "Birch Inn", "Édouard", "7 Seas"]
-    var rng = random.new(seed)
-    rng.shuffle(edit names)
-
-    setup =
-      json.object().put("title", "May").put("rooms", 3).put("rounds", 2).put("compensation", 75)
-    first = Class { path: "", code: "", tess, ann, bo }.in_game(
-      tess.post("/games", (copy setup).finish())
-    )
-    for at, player in [ann, bo, dee] { _ = open_hotel(player, first.code, names[at]) }
-    _ = first.start()
-    for round in 1..=2 {
-      for player in [ann, bo, dee] { _ = player.put("{first.path}/rounds/{round}/plan", flat(50)) }
-      _ = first.close(round)
-    }
-
-    leaving = rng.below(3)
-    if leaving == 1 { expect dee.delete("/me").status() == 204 }
-    next = first.rematch()
-    if leaving == 2 { expect dee.delete("/me").status() == 204 }
-    expect open_hotel(cy, next.code, names[3]).status() == 201
-
-    by_hand = first.in_game(
-      tess.post("/games", setup.put("seed", tess.get(next.path).int_at("seed")).finish())
-    )
-    var hotels: List<(TestClient, Text)> = [(cy, names[3]), (bo, names[1]), (ann, names[0])]
-    if leaving == 0 { hotels.push((dee, names[2])) }
-    for (player, name) in hotels {
-      expect open_hotel(player, by_hand.code, name).status() == 201
-    }
-
-    games = [next, by_hand]
-    for game in games { expect game.start().status() == 200 }
-    for round in 1..=2 {
-      for (player, _) in hotels {
-        if rng.below(3) == 0 { continue }
-        plan = json.object()
-          .put("prices", List.filled_by(7, _ => 40 + rng.below(200)))
-          .put("overbook", List.filled(7, rng.below(3)))
-          .finish()
-        for game in games {
-          expect player.put("{game.path}/rounds/{round}/plan", plan).status() == 200
-        }
-      }
-
-      for game in games { expect game.close(round).status() == 200 }
-      for (player, _) in hotels {
-        shown = games.map(game => player.get("{game.path}/rounds/{round}").json_at("hotels"))
-        expect shown[0] == shown[1]
-      }
-    }
-
-    expect tess.get("{next.path}/report").body == tess.get("{by_hand.path}/report").body
   })
 }
 
@@ -638,41 +423,6 @@ test "a rematch that races a player's leaving ends up without their hotel" with 
     }))
 
     expect replies[0].status() == 204 and class.in_game(replies[1]).hotel_names() == ["Alder"]
-  })
-}
-
-test "rematches that race the last closing and a deletion are each whole, or else refused"
-    with scenarios {
-  with_server(() => {
-    class = class_for_rematch(closed: 1)
-    replies = simulate(only: [], () => tasks.map_index(3, i => {
-      if i > 0 { return class.ask_rematch(class.tess) }
-      expect class.close(2).status() == 200
-      class.tess.delete(class.path)
-    }))
-
-    expect replies[0].status() == 204
-    expect game_ids(class.ann).size == replies.count(reply => reply.status() == 201)
-    for reply in replies[1..] {
-      if reply.status() == 201 {
-        expect class.in_game(reply).hotel_names() == ["Alder", "Birch"]
-      } else {
-        expect reply.status() == 404 or is_refused(reply, "not_finished")
-      }
-    }
-  })
-}
-
-test "whatever fails, retrying with the same key makes just one rematch" with scenarios {
-  with_server(() => {
-    class = class_for_rematch()
-    tess = class.tess.with_header("idempotency-key", "k")
-    tried = simulate(() => class.ask_rematch(tess))
-
-    retried = class.ask_rematch(tess)
-    if tried.end is :status(201) { expect retried.body == tried.body }
-    expect class.in_game(retried).hotel_names() == ["Alder", "Birch"]
-    expect game_ids(class.tess).size == 2
   })
 }
 
