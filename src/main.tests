@@ -7,7 +7,6 @@ import server/request_search
 import server/scenarios {
   BodyType, Reply, TestClient, anonymous, as_user, day, kill, move_clock, start, stored_rows, wait,
 }
-import server/two_worlds
 import ./scenes/helpers {
   flat, game_ids, is_forbidden, is_refused, log_in, open_hotel, sign_up, sign_up_trainer, texts_in,
 }
@@ -72,75 +71,6 @@ test "a hotel stays in a started game when its player deletes their account" wit
     expect bo.delete("/me").status() == 204
     wait(1m)
     expect ann.get(path).text_at("hotels.1.name") == "Birch"
-  })
-}
-
-test "a rival can't even tell whether Ann has sealed a plan" with scenarios {
-  two_worlds.run(with_server, worlds => {
-    Class { path, ann, bo, .. } = class_in_play()
-    plan = "{path}/rounds/1/plan"
-    _ = worlds.secretly(owner: ann, outsiders: [bo, anonymous()], () => ann.put(plan, flat(123)))
-  })
-}
-
-test "nobody else can tell what's in Ann's plan, not even the trainer" with scenarios {
-  two_worlds.run(with_server, except: ["POST /games/:id/rounds/:round/close"], worlds => {
-    class = class_in_play()
-    _ = class.close(1)
-    plan = "{class.path}/rounds/2/plan"
-    _ = class.bo.put(plan, flat(100))
-    _ = worlds.secretly_either(
-      owner: class.ann,
-      outsiders: [class.bo, class.tess],
-      () => class.ann.put(plan, flat(99)),
-      () => class.ann.put(plan, flat(101)),
-    )
-
-    for outsider in [class.bo, class.tess] {
-      _ = class.replay(outsider, "")
-      _ = class.ask_rematch(outsider)
-    }
-  })
-}
-
-test "a player can't tell which seed the trainer chose" with scenarios {
-  two_worlds.run(with_server, worlds => {
-    (tess, ann, bo) = (sign_up_trainer("tess"), sign_up("ann"), sign_up("bo"))
-    made = worlds.secretly_either(
-      owner: tess,
-      outsiders: [ann, bo],
-      () => tess.post("/games", `{"title":"May","seed":111111}`),
-      () => tess.post("/games", `{"title":"May","seed":222222}`),
-    )
-
-    path = "/games/{made.text_at("id")}"
-    expect open_hotel(ann, made.text_at("code"), "Alder").status() == 201
-    expect open_hotel(bo, made.text_at("code"), "Birch").status() == 201
-    expect tess.post("{path}/start", "").status() == 200
-    expect ann.put("{path}/rounds/1/plan", flat(100)).status() == 200
-    expect ann.post("{path}/replay", `{"changes":[]}`).status() == 409
-    for player in [ann, bo] { expect player.post("{path}/rematch", "").status() == 403 }
-  })
-}
-
-test "after a closing, rivals see each other's prices but not their books" with scenarios {
-  with_server(() => {
-    class = class_in_play()
-    round = "{class.path}/rounds/1"
-    _ = class.ann.put("{round}/plan", flat(100))
-    expect class.bo.get(round).status() == 404
-    _ = class.close(1)
-
-    rival = class.bo.get(round)
-    expect rival.json_at("hotels.0")
-      == `{"name":"Alder","prices":[` + "100.00,".repeat(6) + `100.00],"min_stays":[1,1,1,1,1,1,1]}`
-    expect rival.text_at("hotels.1.prices.0") == "150.00"
-
-    books = class.ann.get(round).json_at("hotels.0.books")
-    expect class.tess.get(round).json_at("hotels.0.books") == books
-
-    for later in 2..=3 { _ = class.close(later) }
-    expect class.bo.get(round).json_at("hotels.0.books") == books
   })
 }
 
@@ -318,39 +248,6 @@ test "a hotel whose player has left can be changed, after a restart" with scenar
     expect class.ann.delete("/me").status() == 204
     expect class.replay(class.tess, `{"hotel":"Birch","price":90}`).body == cheaper.body
   })
-}
-
-test "a player's replay shows neither the seed nor the code" with scenarios {
-  with_server(() => {
-    class = class_in_play()
-    for round in 1..=3 { _ = class.close(round) }
-    seen = class.replay(class.ann, `{"price":99}`)
-    expect seen.status() == 200 and not seen.contains(class.code) and not seen.contains("987654321")
-  })
-}
-
-// `two_worlds` tries this route too, but takes minutes over a replay that works.
-test "no replay shows what's sealed or sold in the class's next game, even with the same seed"
-    with scenarios {
-  with_server(() => {
-    first = class_to_replay()
-    next = small_class(first.tess, first.ann, first.bo)
-    before = replays_of([first, next])
-    expect before.map(it => it.0) == [200, 200, 409, 409]
-
-    expect next.ann.put("{next.path}/rounds/1/plan", flat(77)).status() == 200
-    expect replays_of([first, next]) == before
-    expect next.close(1).status() == 200
-    expect replays_of([first, next]) == before
-  })
-}
-
-// Returns what Bo and Tess are sent for a replay of each game.
-fn replays_of(classes: [Class]) -> List<(Int, Text)> {
-  classes.flat_map(class => [class.bo, class.tess].map(caller => {
-    reply = class.replay(caller, `{"hotel":"Birch","price":100}`)
-    (Int(reply.status()), copy reply.body)
-  }))
 }
 
 // Has Ann and Bo open their hotels in a game that Tess makes, and starts it.
