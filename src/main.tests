@@ -1,9 +1,10 @@
-// These tests run the real server on a simulated network, disk and clock.
+// How a scene starts the server, and the two tests that find every route by themselves. The other
+// scenes are in src/scenes/, by subject.
 import json
 import server/access_test { Customer }
 import server/request_search
-import server/scenarios { TestClient }
-import ./scenes/helpers { log_in, open_hotel, sign_up, sign_up_trainer }
+import server/scenarios
+import ./scenes/helpers { GameSetup, Sealed, flat, log_in, set_up_game, sign_up, sign_up_trainer }
 
 pub fn with_server(scenario: fn()) {
   scenarios.run(main, settings: ["ADMIN_NAME=admin", "ADMIN_PASSWORD=admin password"], scenario)
@@ -11,33 +12,23 @@ pub fn with_server(scenario: fn()) {
 
 pub fn with_server_and_no_admin(scenario: fn()) { scenarios.run(main, scenario) }
 
-// Starts a game of two rounds, and plays it until that many have closed.
-fn play_small_game(title: Str, trainer: TestClient, players: [TestClient], closed: Int) {
-  setup = json.object().put("title", title).put("rounds", 2).put("rooms", 2)
-  made = trainer.post("/games", setup.finish())
-  for at, player in players { _ = open_hotel(player, made.text_at("code"), "{title} {at}") }
-
-  path = "/games/{made.text_at("id")}"
-  _ = trainer.post("{path}/start", "")
-  for round in 1..=2 {
-    plan = json.object().put("prices", List.filled(7, 100)).put("overbook", List.filled(7, 1))
-    _ = players[0].put("{path}/rounds/{round}/plan", plan.finish())
-    if round <= closed { _ = trainer.post("{path}/rounds/{round}/close", "") }
-  }
-
-  _ = trainer.get("{path}/report")
-  if closed < 2 { return }
-  change = `{"hotel":"` + title + ` 1","nights":["friday"],"rounds":[1],"price":120}`
-  replayed = players[0].post("{path}/replay", `{"changes":[` + change + `,{"overbook":1}]}`)
-  expect replayed.status() == 200
-  expect trainer.post("{path}/rematch", "").status() == 201
-}
-
-// The next two tests find each route by themselves, starting from what this does.
+// Gives a trainer a game that's being played, a finished one and its rematch. A leak is recognized
+// by `name`, so that's in their titles and their hotels' names.
 fn set_up_customer(name: Str) -> Customer {
   (trainer, spare) = (sign_up_trainer(name), log_in(name))
   players = [sign_up("{name}1"), sign_up("{name}2")]
-  for closed in 1..=2 { play_small_game(name, trainer, players, closed) }
+  names: List<Text> = ["{name} 0", "{name} 1"]
+  plans = [1, 2].map(round => Sealed { hotel: names[0], round, plan: flat(100, overbook: 1) })
+  setup = GameSetup { title: name, rooms: 2, rounds: 2, names, plans }
+
+  playing = set_up_game(trainer, players, setup, :open(2))
+  _ = trainer.get("{playing.path}/report")
+
+  finished = set_up_game(trainer, players, setup, :finished)
+  _ = trainer.get("{finished.path}/report")
+  change = `{"hotel":` + json.quote(names[1]) + `,"nights":["friday"],"rounds":[1],"price":120}`
+  expect finished.replay(players[0], change + `,{"overbook":1}`).status() == 200
+  _ = finished.rematch()
 
   Customer {
     people: [trainer, players[0], players[1]],
