@@ -25,6 +25,18 @@ test "the trainer closes each round in turn, and a late plan is refused" with sc
   })
 }
 
+test "a round's crowd is rounded up, so the smallest game has a traveler in each" with scenarios {
+  with_server(() => {
+    (tess, ann, bo) = sign_up_class()
+    for seed in [1, 2] {
+      game = set_up_game(tess, [ann, bo], GameSetup { rooms: 1, rounds: 20, seed }, :finished)
+      for round in 1..=20 {
+        expect tess.get("{game.path}/rounds/{round}").int_at("travelers") == 1
+      }
+    }
+  })
+}
+
 // Plays each round of a game of two, and returns all that its trainer sees of them.
 fn rounds_shown(game: TestGame, take_turns: fn(Int)) -> List<Text> {
   List.filled_by(2, i => {

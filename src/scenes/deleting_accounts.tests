@@ -89,6 +89,20 @@ test "an account is deleted just by its own password, or by none in the first te
   })
 }
 
+test "a body that's cut short, or has two passwords, deletes nothing" with scenarios {
+  with_server(() => {
+    cy = sign_up("cy")
+    for refused in [
+      cy.call("DELETE", "/me", `{"password":"cy password"`),
+      cy.call("DELETE", "/me", "password=&password=wrong", :form),
+    ] {
+      expect refused.status() == 400 and refused.text_at("error") == "bad_request"
+    }
+
+    expect cy.get("/games").status() == 200
+  })
+}
+
 // Returns the status of each of eight guesses that are sent at once, and how long they all took.
 fn guess_at(member: TestClient) -> (List<Int>, Int) {
   began = Clock.now()

@@ -4,8 +4,8 @@ import tasks
 import server/scenarios { kill, start, stored_rows }
 import ../main { with_server }
 import ./helpers {
-  TestGame, flat, is_refused, log_in, open_hotel, set_up_game, sign_up, sign_up_class,
-  sign_up_trainer,
+  GameSetup, TestGame, flat, is_refused, log_in, open_hotel, set_up_game, sign_up, sign_up_class,
+  sign_up_trainer, usual,
 }
 
 test "a game is made once for each idempotency key, and survives a crash" with scenarios {
@@ -74,6 +74,17 @@ test "a trainer pages through their games, newest first, and deletes one" with s
   })
 }
 
+test "a page has 1 to 200 games" with scenarios {
+  with_server(() => {
+    ann = sign_up("ann")
+    for limit in [1, 200] { expect ann.get("/games?limit={limit}").status() == 200 }
+    for limit in [0, 201] {
+      refused = ann.get("/games?limit={limit}")
+      expect refused.status() == 400 and refused.text_at("error") == "bad_request"
+    }
+  })
+}
+
 test "players join by the code, and see neither it nor the seed" with scenarios {
   with_server(() => {
     (tess, ann, bo) = sign_up_class()
@@ -98,6 +109,24 @@ test "players join by the code, and see neither it nor the seed" with scenarios 
     expect tess.post("{path}/start", "").status() == 200
     expect is_refused(tess.post("{path}/start", ""), "already_started")
     expect is_refused(open_hotel(cy, code, "Cedar"), "already_started")
+  })
+}
+
+test "whoever can't join for several reasons is always given the same one" with scenarios {
+  with_server(() => {
+    (tess, ann, bo) = sign_up_class()
+    players = [ann, bo] + List.filled_by(18, i => sign_up("player{i}"))
+    names = usual.names + List.filled_by(16, i => "Hotel {i}")
+    game = set_up_game(tess, players, GameSetup { ..usual, names }, :lobby)
+    cy = sign_up("cy")
+
+    for has_started in [false, true] {
+      if has_started { expect game.start().status() == 200 }
+      expect is_refused(open_hotel(tess, game.code, "Alder"), "is_trainer")
+      expect is_refused(open_hotel(bo, game.code, "Alder"), "already_playing")
+      reason = if has_started { "already_started" } else { "town_is_full" }
+      expect is_refused(open_hotel(cy, game.code, "Alder"), reason)
+    }
   })
 }
 

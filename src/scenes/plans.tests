@@ -5,7 +5,8 @@ import tasks
 import server/scenarios { Reply }
 import ../main { with_server }
 import ./helpers {
-  GameSetup, Sealed, flat, is_forbidden, is_refused, set_up_game, sign_up, sign_up_class, texts_in,
+  GameSetup, Sealed, flat, is_forbidden, is_refused, set_up_game, sign_up, sign_up_class, small,
+  texts_in,
 }
 
 test "a player seals a plan for the open round, and may revise it" with scenarios {
@@ -28,6 +29,26 @@ test "a player seals a plan for the open round, and may revise it" with scenario
   })
 }
 
+test "a plan is replaced whole, so what it leaves out is reset" with scenarios {
+  with_server(() => {
+    (tess, ann, bo) = sign_up_class()
+    game = set_up_game(tess, [ann, bo], small)
+    first = json.object()
+      .put("prices", List.filled(7, 99))
+      .put("min_stays", List.filled(7, 3))
+      .put("overbook", List.filled(7, 1))
+    for plan in [first.finish(), flat(99)] { expect game.seal(ann, 1, plan).status() == 200 }
+
+    kept = ann.get("{game.path}/rounds/1/plan")
+    expect kept.json_at("min_stays") == "[1,1,1,1,1,1,1]"
+    expect kept.json_at("overbook") == "[0,0,0,0,0,0,0]"
+
+    for round in 1..=2 { expect game.close(round).status() == 200 }
+    expect texts_in(ann.get("{game.path}/report"), "hotels", ["name", "accounts.earnings"])
+      == ["Birch 1500.00", "Alder 693.00"]
+  })
+}
+
 test "an impossible plan is refused" with scenarios {
   with_server(() => {
     (tess, ann, bo) = sign_up_class()
@@ -42,6 +63,23 @@ test "an impossible plan is refused" with scenarios {
     ] {
       expect game.seal(ann, 1, body).status() == 400
     }
+  })
+}
+
+test "a bad price is the first reason to refuse a plan, and too much overbooking is the last"
+    with scenarios {
+  with_server(() => {
+    (tess, ann, bo) = sign_up_class()
+    (game, cy) = (set_up_game(tess, [ann, bo], small), sign_up("cy"))
+    for (caller, round) in [(ann, 2), (tess, 1), (cy, 1)] {
+      refused = game.seal(caller, round, flat(0))
+      expect refused.status() == 400 and refused.text_at("error") == "bad_request"
+    }
+
+    too_many = flat(99, overbook: 3)
+    expect is_refused(game.seal(ann, 2, too_many), "round_not_open")
+    expect is_forbidden(game.seal(tess, 1, too_many), "not_player")
+    expect game.seal(cy, 1, too_many).status() == 404
   })
 }
 

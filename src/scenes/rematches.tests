@@ -8,7 +8,7 @@ import ../game { Seed }
 import ../main { with_server }
 import ./helpers {
   GameSetup, TestGame, cheap_alder, flat, game_ids, is_forbidden, is_refused, line_of, log_in,
-  money_at, open_hotel, set_up_game, sign_up, sign_up_class,
+  money_at, open_hotel, set_up_game, sign_up, sign_up_class, small,
 }
 
 // Its compensation isn't the default, so a rematch has to copy that too.
@@ -72,6 +72,18 @@ test "a rematch has the same setup and hotels, and its own id, code and seed" wi
     expect seen.json_at("hotels")
       == `[{"name":"Alder","is_yours":true},{"name":"Birch","is_yours":false}]`
     expect not seen.body.contains(`"code"`) and not seen.body.contains(`"seed"`)
+  })
+}
+
+test "a rematch ignores any body" with scenarios {
+  with_server(() => {
+    (tess, ann, bo) = sign_up_class()
+    game = set_up_game(tess, [ann, bo], small, :finished)
+    for body in [`{"title": "June", "rooms": 3, "seed": 4}`, `{`] {
+      made = tess.post("{game.path}/rematch", body)
+      expect made.status() == 201 and made.text_at("title") == "May"
+      expect made.int_at("rooms") == 2 and made.int_at("seed") != 4
+    }
   })
 }
 
