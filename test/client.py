@@ -10,11 +10,17 @@ from decimal import Decimal
 from urllib.parse import quote
 
 PORT = int(os.environ["PORT"])
-HOTELS, ROOMS = 20, 200
 PASSWORD = "a long password"
 
+# The server's limits.
+MAX_HOTELS = 20
+MAX_ROOMS = 200
+MAX_ROUNDS = 20
+MAX_GAMES = 200  # for each trainer
+MAX_PAGE_SIZE = 200
+
 # The longest names, in characters that take twelve bytes each in a request.
-NAMES = [f"{at:02}" + "\U0001f3e8" * 78 for at in range(HOTELS)]
+NAMES = [f"{at:02}" + "\U0001f3e8" * 78 for at in range(MAX_HOTELS)]
 
 
 def start(**settings):
@@ -57,7 +63,8 @@ class Refused(Exception):
         self.status, self.text = status, text
 
 
-def send(token, method, path, body, refusal=None):
+def send(token, method, path, body=None):
+    """Returns the reply's bytes, or raises Refused."""
     headers = {"Content-Type": "application/json"}
     if token:
         headers["Authorization"] = f"Bearer {token}"
@@ -66,9 +73,7 @@ def send(token, method, path, body, refusal=None):
     response = connection.getresponse()
     text = response.read()
     connection.close()
-    if refusal:
-        assert response.status == refusal, (method, path, response.status, text)
-    elif response.status >= 300:
+    if response.status >= 300:
         raise Refused(method, path, response.status, text)
     return text
 
@@ -100,10 +105,29 @@ def make_game(trainer, hotels, **setup):
     return f"/games/{game['id']}"
 
 
+def flat(price, overbook=0):
+    """Returns a plan that's the same for every night."""
+    return {"prices": [price] * 7, "overbook": [overbook] * 7}
+
+
+def play_game(trainer, players, plan_of, rounds, **setup):
+    """Plays a game with the most rooms to its end, and returns its path.
+
+    In every round, each player seals `plan_of(hotel, round)`.
+    """
+    path = make_game(trainer, zip(players, NAMES), rooms=MAX_ROOMS, rounds=rounds, **setup)
+    call(trainer, "POST", f"{path}/start")
+    for round in range(1, rounds + 1):
+        for hotel, player in enumerate(players):
+            call(player, "PUT", f"{path}/rounds/{round}/plan", plan_of(hotel, round))
+        call(trainer, "POST", f"{path}/rounds/{round}/close")
+    return path
+
+
 def game_ids(member):
     ids, cursor = [], ""
     while cursor is not None:
-        page = call(member, "GET", f"/games?limit=200&from={quote(cursor)}")
+        page = call(member, "GET", f"/games?limit={MAX_PAGE_SIZE}&from={quote(cursor)}")
         ids += [game["id"] for game in page["games"]]
         cursor = page["next"]
     return ids

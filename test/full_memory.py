@@ -3,24 +3,18 @@
 # make room. slow/full_memory.py does that with more memory, and with a restart.
 import time
 
-from client import HOTELS, NAMES, ROOMS, Refused, Server, call, game_ids, log_in, make_game
-from client import sign_up, sign_up_trainer, wait_until
+from client import MAX_GAMES, MAX_HOTELS, MAX_ROOMS, MAX_ROUNDS, Refused, Server, call, flat
+from client import game_ids, log_in, make_game, play_game, sign_up, sign_up_trainer, wait_until
 
 
 def play_largest(trainer, players):
-    path = make_game(trainer, zip(players, NAMES), rooms=ROOMS, rounds=20)
-    call(trainer, "POST", f"{path}/start")
-    plan = {"prices": [20] * 7, "overbook": [ROOMS] * 7}
-    for round in range(1, 21):
-        for player in players:
-            call(player, "PUT", f"{path}/rounds/{round}/plan", plan)
-        call(trainer, "POST", f"{path}/rounds/{round}/close")
+    play_game(trainer, players, lambda *_: flat(20, overbook=MAX_ROOMS), MAX_ROUNDS)
 
 
 def play_until_full(trainer, players):
-    """Plays 200 games, unless five in a row are refused for want of memory."""
+    """Plays up to the trainer's limit, unless five games in a row are refused for lack of memory."""
     refusals = 0
-    for _ in range(200):
+    for _ in range(MAX_GAMES):
         try:
             play_largest(trainer, players)
             refusals = 0
@@ -36,7 +30,7 @@ def make_room(memory, restart):
     with Server(STET_MEMORY=memory) as server:
         admin = log_in("admin")
         uma, tess, tom = [sign_up_trainer(admin, name) for name in ["uma", "tess", "tom"]]
-        players = [sign_up(f"player{at}") for at in range(HOTELS)]
+        players = [sign_up(f"player{at}") for at in range(MAX_HOTELS)]
         hotels = [(sign_up("ann"), "Alder"), (sign_up("bob"), "Birch")]
         small = make_game(uma, hotels, rooms=2, rounds=2)
         call(uma, "POST", f"{small}/start")
@@ -45,7 +39,7 @@ def make_room(memory, restart):
         play_until_full(tess, players)
         play_until_full(tom, players)
         toms = game_ids(tom)
-        assert len(toms) < 200, "memory isn't full"
+        assert len(toms) < MAX_GAMES, "memory isn't full"
 
         # A game that was refused part way may lack some of its players.
         kept = [[id for id in game_ids(player) if id in toms] for player in players]

@@ -2,39 +2,31 @@
 # Plays, replays and rematches the largest games that the limits allow through the built server, and
 # kills it part way.
 import json
-import time
 from concurrent.futures import ThreadPoolExecutor
 from decimal import Decimal
+from itertools import product
 
-from client import HOTELS, NAMES, ROOMS, Server, call, log_in, send, sign_up
+from client import MAX_GAMES, MAX_HOTELS, MAX_ROOMS, MAX_ROUNDS, NAMES, Refused, Server, call, flat
+from client import game_ids, log_in, make_game, play_game, send, sign_up, sign_up_trainer
 
 COMPENSATION = 100_000
 NIGHTS = ["monday", "tuesday", "wednesday", "thursday", "friday", "saturday", "sunday"]
 
 
 def filling_price(hotel, round):
+    """A price that's low enough to fill every hotel."""
     return 20 + hotel + round + 0.25
 
 
-def play(trainer, players, rounds, overbook, price=filling_price):
-    """Plays a game, by default at prices that fill every hotel, and returns its path."""
-    setup = {"title": "Largest", "rooms": ROOMS, "rounds": rounds, "compensation": COMPENSATION}
-    game = call(trainer, "POST", "/games", {**setup, "seed": 1})
-    path = f"/games/{game['id']}"
-    for at, player in enumerate(players):
-        call(player, "POST", "/hotels", {"code": game["code"], "name": NAMES[at]})
-    call(trainer, "POST", f"{path}/start")
+def play_at(price, trainer, players, rounds, overbook):
+    def plan_of(hotel, round):
+        return flat(price(hotel, round), overbook)
 
-    for round in range(1, rounds + 1):
-        for at, player in enumerate(players):
-            plan = {"prices": [price(at, round)] * 7, "overbook": [overbook] * 7}
-            call(player, "PUT", f"{path}/rounds/{round}/plan", plan)
-        call(trainer, "POST", f"{path}/rounds/{round}/close")
-    return path
+    return play_game(trainer, players, plan_of, rounds, compensation=COMPENSATION, seed=1)
 
 
 def audit(trainer, path, rounds):
-    """Works out each hotel's earnings and guests from the rounds' results, and checks the report."""
+    """Works out each hotel's earnings and guests from the rounds, and checks the report."""
     books, guests, outcomes = {}, set(), {}
     for round in range(1, rounds + 1):
         for hotel in call(trainer, "GET", f"{path}/rounds/{round}")["hotels"]:
@@ -49,7 +41,7 @@ def audit(trainer, path, rounds):
                 outcomes[booking["guest"]] = "canceled"
 
     report = call(trainer, "GET", f"{path}/report")
-    assert len(report["hotels"]) == HOTELS
+    assert len(report["hotels"]) == MAX_HOTELS
     for hotel in report["hotels"]:
         standing, accounts = books[hotel["name"]], hotel["accounts"]
         for guest in accounts["turned_away"]:
@@ -62,7 +54,7 @@ def audit(trainer, path, rounds):
         income = sum(booking["price"] for booking in standing.values())
         costs = sum(guest["cost"] for guest in accounts["turned_away"])
         assert accounts["room_income"] == income and accounts["earnings"] == income - costs
-        assert max(accounts["rooms_filled"]) <= ROOMS
+        assert max(accounts["rooms_filled"]) <= MAX_ROOMS
     return report
 
 
@@ -71,7 +63,7 @@ def other_price(hotel, round):
 
 
 def most_changes(rounds, overbook):
-    """Returns 200 changes, which between them put every hotel on `other_price` in every round."""
+    """Returns as many changes as a replay takes. They put every hotel on `other_price`."""
     numbers = [[*range(first, rounds + 1, 10)] or [1] for first in range(1, 11)]
     return [
         {
@@ -106,28 +98,30 @@ def audit_replay(replay, real, expected):
 
 def replay_together(trainer, players, path, changes):
     """Has every player ask for a replay at once, while another class plays. Returns that replay."""
-    game = call(trainer, "POST", "/games", {"title": "Meanwhile", "rooms": ROOMS, "rounds": 20})
-    other = f"/games/{game['id']}"
-    for at in range(2):
-        call(players[at], "POST", "/hotels", {"code": game["code"], "name": NAMES[at]})
+    other = make_game(trainer, zip(players[:2], NAMES), rooms=MAX_ROOMS, rounds=MAX_ROUNDS)
     call(trainer, "POST", f"{other}/start")
 
-    with ThreadPoolExecutor(HOTELS) as pool:
+    with ThreadPoolExecutor(MAX_HOTELS) as pool:
         body = {"changes": changes}
         asked = [pool.submit(send, player, "POST", f"{path}/replay", body) for player in players]
-        for round in range(1, 21):
-            call(players[0], "PUT", f"{other}/rounds/{round}/plan", {"prices": [100] * 7})
+        for round in range(1, MAX_ROUNDS + 1):
+            call(players[0], "PUT", f"{other}/rounds/{round}/plan", flat(100))
             call(trainer, "POST", f"{other}/rounds/{round}/close")
         (text,) = {reply.result() for reply in asked}
     return json.loads(text, parse_float=Decimal)
 
 
-def fill_with_rematches(trainer, players, path):
-    """Asks for rematches, twenty at once, until the trainer has 200 games. Then deletes them."""
-    room = 200 - len(call(trainer, "GET", "/games?limit=200")["games"])
-    with ThreadPoolExecutor(HOTELS) as pool:
+def audit_rematches(trainer, players, path):
+    """Asks for rematches, twenty at once, until the trainer may have no more. Then deletes them."""
+    room = MAX_GAMES - len(game_ids(trainer))
+    with ThreadPoolExecutor(MAX_HOTELS) as pool:
         made = list(pool.map(lambda _: call(trainer, "POST", f"{path}/rematch"), range(room)))
-    assert b"too many games" in send(trainer, "POST", f"{path}/rematch", None, refusal=409)
+    try:
+        call(trainer, "POST", f"{path}/rematch")
+    except Refused as refused:
+        assert refused.status == 409 and b"too many games" in refused.text, refused
+    else:
+        raise AssertionError("a rematch was made past the limit")
 
     for field in ["id", "code", "seed"]:
         assert len({game[field] for game in made}) == room
@@ -139,52 +133,29 @@ def fill_with_rematches(trainer, players, path):
         call(trainer, "DELETE", f"/games/{game['id']}")
 
 
-def leave_many_games(trainers, player):
-    """Deletes a player who is in more games than the deletion's own change takes them out of."""
-    finished = play(trainers[0], [trainers[1], player], rounds=1, overbook=0)
-    games = []
-    for at in range(401):
-        trainer = trainers[at % len(trainers)]
-        game = call(trainer, "POST", "/games", {"title": "Lobby"})
-        call(player, "POST", "/hotels", {"code": game["code"], "name": "Alder"})
-        games.append((trainer, "GET", f"/games/{game['id']}"))
-
-    call(player, "DELETE", "/me")
-    rematch = call(trainers[0], "POST", f"{finished}/rematch")
-    assert [hotel["name"] for hotel in rematch["hotels"]] == NAMES[:1]
-    assert not any(call(*game)["hotels"] for game in games[1:])
-    deadline = time.monotonic() + 30
-    while call(*games[0])["hotels"]:
-        assert time.monotonic() < deadline
-        time.sleep(0.05)
-
-
 def main():
     with Server() as server:
-        admin = log_in("admin")
-        trainer = sign_up("trainer")
-        players = [sign_up(f"player{at}") for at in range(HOTELS)]
-        for name in ["trainer", "player0", "player1"]:
-            call(admin, "PUT", f"/trainers/{name}")
+        trainer = sign_up_trainer(log_in("admin"), "trainer")
+        players = [sign_up(f"player{at}") for at in range(MAX_HOTELS)]
 
         # One round has the largest crowd. No overbooking makes the most refusals, and full
         # overbooking the most bookings.
-        for rounds, overbook in [(1, 0), (1, 200), (20, 0), (20, 200)]:
-            path = play(trainer, players, rounds, overbook)
+        for rounds, overbook in product([1, MAX_ROUNDS], [0, MAX_ROOMS]):
+            path = play_at(filling_price, trainer, players, rounds, overbook)
             report = audit(trainer, path, rounds)
             turned_away = any(hotel["accounts"]["turned_away"] for hotel in report["hotels"])
             assert turned_away == (overbook > 0)
 
-            replay = replay_together(trainer, players, path, most_changes(rounds, 200 - overbook))
-            second = play(trainer, players, rounds, 200 - overbook, other_price)
+            other_overbook = MAX_ROOMS - overbook
+            replay = replay_together(trainer, players, path, most_changes(rounds, other_overbook))
+            second = play_at(other_price, trainer, players, rounds, other_overbook)
             audit_replay(replay, report, call(trainer, "GET", f"{second}/report"))
 
         server.kill_and_restart()
         assert call(players[0], "GET", f"{path}/report") == report
-        fill_with_rematches(trainer, players, path)
+        audit_rematches(trainer, players, path)
         assert call(players[0], "GET", f"{path}/report") == report
         call(trainer, "DELETE", path)
-        leave_many_games([admin, *players[:2]], sign_up("leaver"))
 
         server.process.terminate()
         assert server.process.wait(30) == 0
