@@ -58,7 +58,7 @@ claim never uses access.page_of_games except [replies.games]
 claim never uses access.game_with_code except [lobby.join]
 
 // That route proves that a password which is sent has been found right.
-claim never uses members.remove_account except [accounts.leave]
+claim never uses members.remove_account except [accounts.delete_account]
 
 fn add_routes(edit router: http.Router<Text>) {
   accounts.add_routes(edit router)

@@ -58,8 +58,8 @@ pub const admin_role = 1
 
 const max_games_per_trainer = 200
 
-// Other writers wait for a change, so one should edit at most 10,000 rows. Leaving a game edits 21.
-pub const max_games_left_at_once = 400
+// removal.stet has to keep within this, and says where the number comes from.
+const max_games_left_at_once = 400
 
 pub fn State.put_game(edit self, id: Str, take game: Game) { @games.put(id, Private(id, game)) }
 
