@@ -12,7 +12,7 @@ def play_largest(trainer, players):
 
 
 def play_until_full(trainer, players):
-    """Plays up to the trainer's limit, unless five games in a row are refused for lack of memory."""
+    """Plays up to the limit on games, unless five in a row are refused for want of memory."""
     refusals = 0
     for _ in range(MAX_GAMES):
         try:
