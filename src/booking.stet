@@ -14,9 +14,6 @@ pub data Booking {
   cancels_in: Round?,
 }
 
-// No two travelers in a game share this.
-pub fn Booking.guest(self) -> (Round, Size) { (@round, @traveler) }
-
 pub fn Booking.stands_after(self, round: Int) -> Bool {
   claim result == not (@cancels_in is some(last) and last <= round)
 

@@ -1,7 +1,7 @@
 // Who had a hotel's rooms on each night, for finding the cheapest booking that isn't yet blamed for
 // a lost one.
 import ./booking { Booking }
-import ./game { Round }
+import ./guest { GuestId, guest_id }
 import ./week { Night }
 
 // By hotel and night.
@@ -9,7 +9,7 @@ type Queues = Map<(Size, Int), List<Booking>>
 
 pub type Holders {
   queues: Queues,
-  pub readonly blamed: Set<(Round, Size)>,  // by `Booking.guest`
+  pub readonly blamed: Set<GuestId>,
   pub readonly held: ProofOnly<List<Booking>>,
 }
   claim every hotel: Size {
@@ -28,12 +28,12 @@ spec fn is_queue(
   held: [Booking],
   hotel: Int,
   night: Int,
-  blamed: Set<(Round, Size)>,
+  blamed: Set<GuestId>,
 ) -> Bool {
   is_dearest_first(queue)
     and every it in queue { held.has(it) and it.holds(hotel, night) }
     and every it in held {
-      if it.holds(hotel, night) { queue.has(it) or blamed.has(it.guest()) }
+      if it.holds(hotel, night) { queue.has(it) or blamed.has(guest_id(it)) }
     }
 }
 
@@ -43,7 +43,7 @@ spec fn is_dearest_first(bookings: [Booking]) -> Bool {
   }
 }
 
-pub fn Holders.new(held: [Booking], take blamed: Set<(Round, Size)>) -> Holders {
+pub fn Holders.new(held: [Booking], take blamed: Set<GuestId>) -> Holders {
   claim result.held == held and result.blamed == blamed
 
   var queues: Queues = Map()
@@ -79,18 +79,18 @@ pub fn Holders.new(held: [Booking], take blamed: Set<(Round, Size)>) -> Holders 
 pub fn Holders.cheapest(edit self, hotel: Size, night: Night) -> Booking? {
   claim @held == old @held and identical(@blamed, old @blamed)
   claim if result is some(found) {
-    @held.has(found) and found.holds(hotel, night) and not @blamed.has(found.guest())
+    @held.has(found) and found.holds(hotel, night) and not @blamed.has(guest_id(found))
   }
 
   claim every other in @held {
-    if other.holds(hotel, night) and not @blamed.has(other.guest()) {
+    if other.holds(hotel, night) and not @blamed.has(guest_id(other)) {
       result is some(found) and found.price <= other.price
     }
   }
 
   prove is_queue(queue_of(@queues, hotel, night), @held, hotel, night, @blamed)
   edit queue = @queues.get((hotel, night)) else panic("a full night has bookings")
-  while queue.last() is some(last) and @blamed.has(last.guest()) {
+  while queue.last() is some(last) and @blamed.has(guest_id(last)) {
     invariant is_queue(queue, @held, hotel, night, @blamed)
 
     _ = queue.pop()
@@ -108,9 +108,9 @@ pub fn Holders.cheapest(edit self, hotel: Size, night: Night) -> Booking? {
 
 pub fn Holders.blame(edit self, booking: Booking) {
   claim @held == old @held
-  claim every guest: (Round, Size) {
-    @blamed.has(guest) == (guest == booking.guest() or (old @blamed).has(guest))
+  claim every guest: GuestId {
+    @blamed.has(guest) == (guest == guest_id(booking) or (old @blamed).has(guest))
   }
 
-  @blamed.add(booking.guest())
+  @blamed.add(guest_id(booking))
 }

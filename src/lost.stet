@@ -2,6 +2,7 @@
 import ./booking { Booking }
 import ./crowd { Traveler }
 import ./game { Round }
+import ./guest { guest_id }
 import ./holders { Holders }
 import ./market { Denial }
 import ./money { Money }
@@ -142,12 +143,13 @@ pub fn find(
     }
   }
 
-  var holders = Holders(held, Set.of(earlier.map(loss => loss.sold.guest()))), losses = List<Loss>()
+  var holders = Holders(held, Set.of(earlier.map(loss => guest_id(loss.sold))))
+  var losses = List<Loss>()
   misses = near_misses(round, plans, crowd, denials)
   for at, miss in misses {
     invariant holders.held == held
     invariant every it: Booking {
-      holders.blamed.has(it.guest()) == is_blamed(it, earlier + losses)
+      holders.blamed.has(guest_id(it)) == is_blamed(it, earlier + losses)
     }
 
     invariant every loss in losses { misses[..at].has(loss.miss()) }

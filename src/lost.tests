@@ -79,6 +79,6 @@ test "without the cheap booking, the lost traveler would have booked that hotel"
     closings.push(closed)
   }
 
-  blamed = closings.flat_map(closed => closed.lost).map(loss => loss.sold.guest())
+  blamed = closings.flat_map(closed => closed.lost).map(loss => guest_id(loss.sold))
   expect Set.of(blamed).size == blamed.size
 }

@@ -6,9 +6,10 @@ import ./closing { Closing, standing }
 import ./crowd
 import ./festival
 import ./game { Hotel, Rooms, Round, Seed, Setup }
-import ./guests { Arrivals, Guest }
+import ./guest { guest_stays }
 import ./money { Compensation, Money }
 import ./plan { Plan }
+import ./replay_guests { Arrivals, GuestDifference }
 import ./report { HotelReport }
 
 data HotelReplay {
@@ -16,7 +17,7 @@ data HotelReplay {
   real_rank: Int,
   real_earnings: Money,
   difference: Money,  // the replayed earnings minus the real ones
-  guests: List<Guest>,
+  guests: List<GuestDifference>,
 }
 
 // The hotels are in order of their replayed earnings, as in a final report.
@@ -77,13 +78,13 @@ fn compare(
   was = report.lines(hotels, rooms, compensation, real)
   now = report.lines(hotels, rooms, compensation, replayed)
   (held, held_now) = (standing(real), standing(replayed))
-  (booked, booked_now) = (guests.visitors_in(held), guests.visitors_in(held_now))
+  (booked, booked_now) = (guest_stays(held), guest_stays(held_now))
   List.filled_by(hotels.size, hotel => HotelReplay {
     replayed: Flat(now[hotel]),
     real_rank: was[hotel].rank,
     real_earnings: was[hotel].accounts.earnings,
     difference: now[hotel].accounts.earnings - was[hotel].accounts.earnings,
-    guests: guests.compare(
+    guests: replay_guests.compare(
       compensation,
       Arrivals { here: festival.check_in(hotel, rooms, held), booked },
       Arrivals { here: festival.check_in(hotel, rooms, held_now), booked: booked_now },

@@ -2,8 +2,8 @@
 import sim
 import ./crowd
 import ./game { Game, Round, Seed }
-import ./guests { Fate }
 import ./plan { Plan }
+import ./replay_guests { Fate }
 import ./week { Day }
 
 const names: List<Text> = ["Alder", "Birch", "Cedar"]
@@ -69,15 +69,15 @@ fn model_fate(game: Game, closings: [Closing], name: Str, round: Round, at: Size
   (:stayed, booking.price)
 }
 
-fn model_guests(game: Game, real: [Closing], other: [Closing], name: Str) -> List<Guest> {
-  var listed = List<Guest>()
+fn model_guests(game: Game, real: [Closing], other: [Closing], name: Str) -> List<GuestDifference> {
+  var listed = List<GuestDifference>()
   for round in 1..=game.setup.rounds {
     for at, traveler in crowd.for_round(game.setup, names.size, round) {
       (was, real_worth) = model_fate(game, real, name, round, at)
       (now, worth) = model_fate(game, other, name, round, at)
       if worth == real_worth { continue }
       (arrival, nights) = (Day.all[traveler.stay.arrival], traveler.stay.nights)
-      listed.push(Guest {
+      listed.push(GuestDifference {
         guest: "{round}-{at + 1}",
         arrival,
         nights,

@@ -4,9 +4,9 @@ import ./booking { Booking, Occupancy, occupancy, rooms_taken }
 import ./closing { Closing, Refused, standing }
 import ./festival { CheckIns }
 import ./game { Game, Hotel, Rooms }
+import ./guest { BookingView, booking_view }
 import ./lost { Loss }
 import ./money { Compensation, Money, Rate }
-import ./results { BookingView, booking_view }
 import ./week { Day, night_count }
 
 // The guest pays nothing, and the hotel pays them `cost`.

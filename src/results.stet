@@ -4,28 +4,10 @@ import ./access { Viewer }
 import ./booking { Booking, Occupancy, occupancy, rooms_taken }
 import ./closing { Closing, Refused, standing }
 import ./game { Round }
+import ./guest { BookingView, booking_view }
 import ./money { Money, Rate }
 import ./plan { Overbooking }
-import ./week { Day, Length, night_count }
-
-pub data BookingView is Json { guest: Text, arrival: Day, nights: Length, price: Money }
-
-// A guest is known by their round and their place in its crowd, as in "2-17".
-pub fn guest_name(round: Round, traveler: Size) -> Text { "{round}-{traveler + 1}" }
-
-pub fn booking_view(booking: Booking) -> BookingView {
-  claim result.guest == "{booking.round}-{booking.traveler + 1}"
-  claim Int(result.arrival) == booking.stay.arrival and result.nights == booking.stay.nights
-  claim result.price == booking.price
-
-  Booking { round, traveler, stay, price, .. } = booking
-  BookingView {
-    guest: guest_name(round, traveler),
-    arrival: Day.all[stay.arrival],
-    nights: stay.nights,
-    price,
-  }
-}
+import ./week { Length, night_count }
 
 // What only a hotel's player and the trainer know, until the game ends.
 data Books {

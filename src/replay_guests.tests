@@ -1,3 +1,6 @@
+import ./game { Round }
+import ./week { Stay }
+
 fn booked(round: Round, number: Size, price: Money) -> Booking {
   stay = Stay { arrival: 4, nights: 2 }
   Booking { round, traveler: number - 1, hotel: 0, stay, price, cancels_in: none }
@@ -6,7 +9,7 @@ fn booked(round: Round, number: Size, price: Money) -> Booking {
 // Compares two games in which nobody booked a rival.
 fn lines(compensation: Compensation, was: CheckIns, now: CheckIns) -> List<Text> {
   (booked_then, booked_now) =
-    (visitors_in(was.stayed + was.turned_away), visitors_in(now.stayed + now.turned_away))
+    (guest_stays(was.stayed + was.turned_away), guest_stays(now.stayed + now.turned_away))
   compare(
     compensation,
     Arrivals { here: was, booked: booked_then },

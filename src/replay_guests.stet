@@ -2,15 +2,15 @@
 import json { Json }
 import ./booking { Booking }
 import ./festival { CheckIns }
-import ./game { Round }
+import ./guest { GuestStay, guest_stay, guest_stays }
 import ./money { Compensation, Money }
-import ./results
-import ./week { Day, Length, Stay }
+import ./week { Day, Length }
 
 // What came of a traveler, as one hotel sees it.
 pub type Fate = stayed | turned_away | rival | unbooked
 
-pub data Guest is Json {
+// One of the `guests` in a replay's answer.
+pub data GuestDifference is Json {
   guest: Text,
   arrival: Day,
   nights: Length,
@@ -19,30 +19,24 @@ pub data Guest is Json {
   now: Fate,
 }
 
-// A traveler is the same in both games, and so is the stay that they want.
-pub data Visitor { round: Round, traveler: Size, stay: Stay }
-
-fn visitor_of(booking: Booking) -> Visitor {
-  Visitor { round: booking.round, traveler: booking.traveler, stay: booking.stay }
-}
-
-pub fn visitors_in(bookings: [Booking]) -> Set<Visitor> { Set.of(bookings.map(visitor_of)) }
-
 // What a traveler is worth to the hotel that has these guests.
-spec fn Visitor.worth(self, guests: CheckIns, compensation: Compensation) -> Money {
-  guests.stayed.sum(it => if @made(it) { it.price } else { 0 })
-    - guests.turned_away.sum(it => if @made(it) { compensation * it.stay.nights } else { 0 })
+spec fn worth(guest: GuestStay, guests: CheckIns, compensation: Compensation) -> Money {
+  guests.stayed.sum(it => if made(guest, it) { it.price } else { 0 })
+    - guests.turned_away.sum(it => if made(guest, it) { compensation * it.stay.nights } else { 0 })
 }
 
-spec fn Visitor.made(self, booking: Booking) -> Bool {
-  booking.round == @round and booking.traveler == @traveler and booking.stay == @stay
+// Whether this guest made this booking.
+spec fn made(guest: GuestStay, booking: Booking) -> Bool {
+  booking.round == guest.id.round
+    and booking.traveler == guest.id.traveler
+    and booking.stay == guest.stay
 }
 
 spec fn total_worth(guests: CheckIns, compensation: Compensation) -> Money {
   guests.stayed.sum(it => it.price) - guests.turned_away.sum(it => compensation * it.stay.nights)
 }
 
-type Gains = Map<Visitor, Money>
+type Gains = Map<GuestStay, Money>
 type Sign = Int where it == 1 or it == -1
 
 spec fn signed(sign: Sign, amount: Money) -> Money {
@@ -57,9 +51,9 @@ spec fn has_added(
   compensation: Compensation,
 ) -> Bool {
   after.values().sum() == before.values().sum() + signed(sign, total_worth(guests, compensation))
-    and every visitor: Visitor {
-      (after.get(visitor) else 0)
-        == (before.get(visitor) else 0) + signed(sign, visitor.worth(guests, compensation))
+    and every guest: GuestStay {
+      (after.get(guest) else 0)
+        == (before.get(guest) else 0) + signed(sign, worth(guest, guests, compensation))
     }
 }
 
@@ -76,7 +70,7 @@ fn add_worths(edit gains: Gains, sign: Sign, guests: CheckIns, compensation: Com
       compensation,
     )
 
-    gains.get_or_insert(visitor_of(booking), 0) += booking.price * sign
+    gains.get_or_insert(guest_stay(booking), 0) += booking.price * sign
   }
 
   for at, booking in guests.turned_away {
@@ -88,16 +82,15 @@ fn add_worths(edit gains: Gains, sign: Sign, guests: CheckIns, compensation: Com
       compensation,
     )
 
-    gains.get_or_insert(visitor_of(booking), 0) -= compensation * booking.stay.nights * sign
+    gains.get_or_insert(guest_stay(booking), 0) -= compensation * booking.stay.nights * sign
   }
 }
 
 // Returns how much more each of a hotel's guests is worth to it in the replay. That may be 0.
 fn differences(compensation: Compensation, was: CheckIns, now: CheckIns) -> Gains {
   claim result.values().sum() == total_worth(now, compensation) - total_worth(was, compensation)
-  claim every visitor: Visitor {
-    (result.get(visitor) else 0)
-      == visitor.worth(now, compensation) - visitor.worth(was, compensation)
+  claim every guest: GuestStay {
+    (result.get(guest) else 0) == worth(guest, now, compensation) - worth(guest, was, compensation)
   }
 
   var gains: Gains = Map()
@@ -107,67 +100,67 @@ fn differences(compensation: Compensation, was: CheckIns, now: CheckIns) -> Gain
 }
 
 // One game as one hotel saw it. `booked` has everyone in town whose booking wasn't canceled.
-pub data Arrivals { here: CheckIns, booked: read Set<Visitor> }
+pub data Arrivals { here: CheckIns, booked: read Set<GuestStay> }
 
 // Whoever cancels does so in both games and is worth nothing in either, so has no need of a fate.
-fn Arrivals.fates_of(self, visitors: [Visitor]) -> List<Fate> {
-  (stayed, turned_away) = (visitors_in(@here.stayed), visitors_in(@here.turned_away))
-  visitors.map(visitor => {
-    if stayed.has(visitor) { return :stayed }
-    if turned_away.has(visitor) { return :turned_away }
-    if @booked.has(visitor) { :rival } else { :unbooked }
+fn Arrivals.fates_of(self, guests: [GuestStay]) -> List<Fate> {
+  (stayed, turned_away) = (guest_stays(@here.stayed), guest_stays(@here.turned_away))
+  guests.map(guest => {
+    if stayed.has(guest) { return :stayed }
+    if turned_away.has(guest) { return :turned_away }
+    if @booked.has(guest) { :rival } else { :unbooked }
   })
 }
 
 // Returns the gains that aren't 0, the greatest first, and then in the order that travelers shop.
-fn in_order(gains: Gains) -> List<MapEntry<Visitor, Money>> {
+fn in_order(gains: Gains) -> List<MapEntry<GuestStay, Money>> {
   claim result.sum(it => it.value) == gains.values().sum()
   claim every it in result { it.value != 0 and gains.get(it.key) == it.value }
-  claim every visitor, gain in gains {
-    gain == 0 or any it in result { it.key == visitor }
+  claim every guest, gain in gains {
+    gain == 0 or any it in result { it.key == guest }
   }
 
   claim result.sorted((a, b) => a.value > b.value)
 
   changed = gains.entry_list().filter(it => it.value != 0)
-  changed.sorted_by(it => (-it.value.units, it.key.round, it.key.traveler))
+  changed.sorted_by(it => (-it.value.units, it.key.id.round, it.key.id.traveler))
 }
 
-spec fn Guest.shows(
+spec fn GuestDifference.shows(
   self,
-  visitor: Visitor,
+  guest: GuestStay,
   compensation: Compensation,
   was: CheckIns,
   now: CheckIns,
 ) -> Bool {
-  @guest == results.guest_name(visitor.round, visitor.traveler)
-    and Int(@arrival) == visitor.stay.arrival
-    and @nights == visitor.stay.nights
-    and @difference == visitor.worth(now, compensation) - visitor.worth(was, compensation)
+  @guest == guest.id.label()
+    and Int(@arrival) == guest.stay.arrival
+    and @nights == guest.stay.nights
+    and @difference == worth(guest, now, compensation) - worth(guest, was, compensation)
 }
 
 // Returns those whose worth to a hotel differs between the two games, the greatest gain first.
-pub fn compare(compensation: Compensation, was: Arrivals, now: Arrivals) -> List<Guest> {
+pub fn compare(compensation: Compensation, was: Arrivals, now: Arrivals) -> List<GuestDifference> {
   claim result.sum(it => it.difference)
     == total_worth(now.here, compensation) - total_worth(was.here, compensation)
   claim result.sorted((a, b) => a.difference > b.difference)
-  claim every guest in result {
-    guest.difference != 0
-      and any visitor: Visitor { guest.shows(visitor, compensation, was.here, now.here) }
+  claim every line in result {
+    line.difference != 0
+      and any guest: GuestStay { line.shows(guest, compensation, was.here, now.here) }
   }
 
-  claim every visitor: Visitor {
-    visitor.worth(now.here, compensation) == visitor.worth(was.here, compensation)
-      or any guest in result { guest.shows(visitor, compensation, was.here, now.here) }
+  claim every guest: GuestStay {
+    worth(guest, now.here, compensation) == worth(guest, was.here, compensation)
+      or any line in result { line.shows(guest, compensation, was.here, now.here) }
   }
 
   changed = in_order(differences(compensation, was.here, now.here))
-  visitors = changed.map(it => it.key)
-  (real_fates, replayed_fates) = (was.fates_of(visitors), now.fates_of(visitors))
+  guests = changed.map(it => it.key)
+  (real_fates, replayed_fates) = (was.fates_of(guests), now.fates_of(guests))
   listed = List.filled_by(changed.size, at => {
-    Visitor { round, traveler, stay } = visitors[at]
-    Guest {
-      guest: results.guest_name(round, traveler),
+    GuestStay { id, stay } = guests[at]
+    GuestDifference {
+      guest: id.label(),
       arrival: Day.all[stay.arrival],
       nights: stay.nights,
       difference: changed[at].value,
@@ -176,8 +169,8 @@ pub fn compare(compensation: Compensation, was: Arrivals, now: Arrivals) -> List
     }
   })
 
-  prove every at, guest in listed {
-    guest.shows(changed[at].key, compensation, was.here, now.here)
+  prove every at, line in listed {
+    line.shows(changed[at].key, compensation, was.here, now.here)
   }
 
   listed
