@@ -2,6 +2,7 @@
 import error
 import unicode
 import ./money { Compensation }
+import ./names { Name, NewName, position_key }
 
 pub type Rooms = Int where 1 <= it <= 200
 
@@ -11,36 +12,6 @@ pub type Round = Int where 1 <= it <= 20
 // A seed has at most 15 digits, so that any JSON reader keeps it exact.
 pub const seed_count = 1_000_000_000_000_000
 pub type Seed = Int where 0 <= it < seed_count
-
-pub type Name = Text where is_name(it), "must be 1 to 80 printable characters, and not blank"
-
-// A name that someone chooses. `Name` can't ask this much, or some saved games couldn't be read.
-pub type NewName = Name where not visible_part(it).is_empty(), "must have a visible character"
-
-fn is_name(text: Str) -> Bool {
-  text.char_count() <= 80
-    and not unicode.trim(text).is_empty()
-    and not text.char_list().any(char => char.is_unsafe_to_print())
-}
-
-fn shows_nothing(char: Char) -> Bool {
-  // Unicode lists these neither as spaces nor as ignorable.
-  match char {
-    '\u{2800}' | '\u{13441}' | '\u{13442}' => true  // the Braille and Egyptian blanks
-    '\u{16fe4}' | '\u{1d159}' => true  // the Khitan filler, and music's null notehead
-    '\u{fff9}'..='\u{fffb}' | '\u{13430}'..='\u{1343f}' => true  // controls for layout
-    else => char.is_space() or unicode.is_default_ignorable(char)
-  }
-}
-
-fn visible_part(text: Str) -> Text { unicode.split_where(text, shows_nothing).join("") }
-
-// Whether two names differ only in case, spacing or invisible characters. They're also compared
-// whole, since dropping a space can put an accent on a different letter in each.
-fn read_the_same(a: Str, b: Str) -> Bool {
-  unicode.name_key(a) == unicode.name_key(b)
-    or unicode.name_key(visible_part(a)) == unicode.name_key(visible_part(b))
-}
 
 // What the trainer chooses when they make a game. Every hotel has the same number of rooms.
 pub data Setup { rooms: Rooms, rounds: Round, compensation: Compensation, seed: Seed }
@@ -92,6 +63,8 @@ pub fn Game.has_member(self, member: Str) -> Bool {
   member == @trainer or @hotel_of(member) is not none
 }
 
+// This is the order that saved games are in. It doesn't call `position_key`, so that a change to
+// that would break the proof.
 spec fn is_in_order(hotels: [Hotel]) -> Bool {
   every later, hotel in hotels {
     every earlier in 0..later {
@@ -124,10 +97,10 @@ pub fn Game.join(edit self, member: Str, take name: NewName) {
   if @hotel_of(member) is not none { fail Refusal.already_playing }
   if @stage is not :lobby { fail Refusal.already_started }
   if @hotels.size >= max_hotels { fail Refusal.town_is_full }
-  if @hotels.any(hotel => read_the_same(hotel.name, name)) { fail Refusal.name_taken }
+  if @hotels.any(hotel => names.clash(hotel.name, name)) { fail Refusal.name_taken }
 
-  key = unicode.name_key(name)
-  at = @hotels.count(hotel => unicode.name_key(hotel.name) < key)
+  key = position_key(name)
+  at = @hotels.count(hotel => position_key(hotel.name) < key)
   proof earlier_names_are_first(@hotels, key)
   @hotels.insert(at, Hotel { name, manager: member })
 }

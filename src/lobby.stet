@@ -5,8 +5,9 @@ import server/http { Created, Reply, Request, Response, SignedIn }
 import server/private_rows { Private }
 import server/verbs { Verbs }
 import ./access
-import ./game { Game, NewName, Rooms, Round, Seed, Setup }
+import ./game { Game, Rooms, Round, Seed, Setup }
 import ./money { Compensation }
+import ./names { NewName }
 import ./rematch
 import ./replies { GameList, GameView, PageSize }
 import ./state { database, may_change_game }
