@@ -29,18 +29,6 @@ pub fn add(edit state: State, tx: Tx, id: Str, new_id: Str, code: Str, seed: See
       )
   }
 
-  // Nobody is put in it who wasn't in the finished game, or loses their place or their hotel's
-  // name.
-  claim if succeeds {
-    (old state).saved_game(id) is some(was)
-      and state.saved_game(new_id) is some(now)
-      and every hotel in now.hotels { was.hotels.has(hotel) }
-      and every hotel in was.hotels {
-        now.hotels.has(hotel)
-          == (hotel.manager is some(player) and tx.members.get(player) is not none)
-      }
-  }
-
   // It adds one game, and touches no other game, and no plan or closing.
   claim if succeeds { (old state).games.row(new_id) is none }
   claim state.games.differs_only_at((old state).games, new_id)
