@@ -3,8 +3,9 @@ import ./game { Round }
 import ./money { Money }
 import ./week { Stay, night_count }
 
-// A booking is never edited. It knows from the start whether its guest will cancel, so replies
-// only get it through `as_known_after`.
+// A booking is never edited. It knows from the start whether its guest will cancel, so a round's
+// results only get it through `as_known_after`. The report and a replay get it whole, since they
+// wait until the game has finished.
 pub data Booking {
   round: Round,
   traveler: Size,  // a position in that round's crowd

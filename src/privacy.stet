@@ -207,6 +207,8 @@ pub fn unfinished_game_changes_no_report(
   proof_only(identical(before, after))
 }
 
+// This is `reply_to` for the report alone. The proof above gets stuck if it calls that instead, and
+// so has every other route to look through.
 fn report_reply(state: State, caller: SignedIn<Text>, id: Str) -> Reply {
   :report(replies.final_report(state, caller, id) catch refusal { return :refused(refusal) })
 }

@@ -1,5 +1,6 @@
-// The routes for playing a round. Each names its round, so that a request that arrives late, or
-// twice, can't act on the next one.
+// The routes for playing the rounds, and for a finished game's report and replays. Sealing and
+// closing name their round, so that a request that arrives late, or twice, can't act on the next
+// one.
 import server/http { Request, Response, SignedIn }
 import server/verbs { Verbs }
 import ./access
