@@ -29,7 +29,7 @@ None.
 13. Being the admin, or appointed, gives me no view of anyone else's game, plan or seed, and no
     power over them.
 14. Soon after an account is deleted, its appointment and its games are gone and it plays in no
-    others, however many there are and however full memory is. Nothing of anyone else's goes with it.
+    others, however many there are and however full memory is. Nothing of anyone else's goes too.
 15. A request with a wrong password never deletes an account.
 
 ## Other rules that a user would notice
